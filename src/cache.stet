@@ -1,0 +1,61 @@
+// What a device has heard about services, and until when it may believe it.
+import ./packet { Record, transit }
+import ./service { Service, ServiceId, Time }
+
+pub data Entry { service: Service, expires: Time, is_withdrawn: Bool = false }
+
+pub fn Entry.is_live(self, now: Time) -> Bool { not @is_withdrawn and now < @expires }
+
+// A later claim replaces an earlier one, a goodbye is the last word on its claim, and otherwise the
+// longer lifetime counts. So it doesn't matter in what order the news comes.
+fn Entry.is_newer_than(self, other: Entry) -> Bool {
+  (@service.since, @is_withdrawn, @expires)
+    > (other.service.since, other.is_withdrawn, other.expires)
+}
+
+// Each service has one entry, so a new name replaces the old one even if the goodbye was lost.
+// Dead entries are kept, so that stale news can't bring them back.
+pub type Cache { pub readonly entries: Map<ServiceId, Entry> = Map() }
+
+fn Cache.merge(edit self, take entry: Entry) {
+  id = entry.service.id
+  if @entries.get(id) is some(held) and not entry.is_newer_than(held) { return }
+  @entries[id] = entry
+}
+
+pub fn Cache.hear(edit self, record: Record, now: Time) {
+  // The lifetime runs from the sending, so passing a record on never makes it last longer.
+  claim every id, entry in @entries {
+    (old @entries).get(id) == entry
+      or entry == Entry { service: record.service, expires: now - transit + record.left }
+  }
+
+  @merge(Entry { service: record.service, expires: now - transit + record.left })
+}
+
+pub fn Cache.hear_goodbye(edit self, service: Service, now: Time) {
+  claim every id, entry in @entries { (old @entries).get(id) == entry or entry.is_withdrawn }
+
+  @merge(Entry { service, expires: now, is_withdrawn: true })
+}
+
+pub fn Cache.live_entries(self, now: Time) -> List<Entry> {
+  claim every entry in result { now < entry.expires and not entry.is_withdrawn }
+  claim every entry in result { @entries.values().has(entry) }
+  claim every entry in @entries.values() {
+    if now < entry.expires and not entry.is_withdrawn { result.has(entry) }
+  }
+
+  @entries.values().filter(entry => entry.is_live(now))
+}
+
+// The live entries, as they would be sent now.
+pub fn Cache.records(self, now: Time) -> List<Record> {
+  claim every record in result {
+    any entry in @live_entries(now) {
+      record.service == entry.service and record.left == entry.expires - now
+    }
+  }
+
+  @live_entries(now).map(entry => Record { service: entry.service, left: entry.expires - now })
+}
