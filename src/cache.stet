@@ -15,7 +15,9 @@ fn Entry.is_newer_than(self, other: Entry) -> Bool {
 
 // Each service has one entry, so a new name replaces the old one even if the goodbye was lost.
 // Dead entries are kept, so that stale news can't bring them back.
-pub type Cache { pub readonly entries: Map<ServiceId, Entry> = Map() }
+pub type Cache { pub readonly entries: Map<ServiceId, Entry> }
+
+pub fn Cache.new() -> Cache { Cache { entries: Map() } }
 
 fn Cache.merge(edit self, take entry: Entry) {
   id = entry.service.id

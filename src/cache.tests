@@ -5,7 +5,7 @@ fn Cache.names(self, now: Time) -> List<Text> {
 }
 
 test "a service expires one lifetime after it was sent, to the microsecond" {
-  var cache = Cache {}
+  var cache = Cache()
   cache.hear(Record.fresh(cast(0)), 1s + transit)
   expect cache.names(101s - 1us) == ["TV"]
   expect cache.names(101s).is_empty()
@@ -13,7 +13,7 @@ test "a service expires one lifetime after it was sent, to the microsecond" {
 }
 
 test "a staler copy doesn't shorten a lifetime" {
-  var cache = Cache {}
+  var cache = Cache()
   cache.hear(Record.fresh(cast(0)), transit)
   cache.hear(Record { service: cast(0), left: 10s }, 1s)
   expect cache.names(99s) == ["TV"]
@@ -21,7 +21,7 @@ test "a staler copy doesn't shorten a lifetime" {
 
 test "a new name replaces the old one, in whichever order the news comes" {
   renamed = cast(0, "TV (2)", since: 5s)
-  var news = [0, 1, 2], cache = Cache {}
+  var news = [0, 1, 2], cache = Cache()
   news.swap(0, each(0..3))
   news.swap(1, each(1..3))
   for item in news {
@@ -36,7 +36,7 @@ test "a new name replaces the old one, in whichever order the news comes" {
 }
 
 test "after a goodbye, only a new claim brings a service back" {
-  var cache = Cache {}
+  var cache = Cache()
   cache.hear(Record.fresh(cast(0)), 1s)
   cache.hear_goodbye(cast(0), 2s)
   cache.hear(Record.fresh(cast(0)), 3s)

@@ -1,0 +1,94 @@
+// A device picker: it lists the services of one kind, and decides when to ask for them.
+import random { Rng }
+import ./cache { Cache, Entry }
+import ./packet { Query, Record }
+import ./service { Service, Time }
+
+// The time between queries doubles from the shortest to the longest. The longest is also how long a
+// picker may take to notice the services of a network that has been joined to its own.
+const shortest_gap = 1s
+const longest_gap = 60s
+
+// A picker also asks when a service has this many thousandths of its lifetime left.
+const refresh_points: [Int; 4] = [200, 150, 100, 50]
+
+// With less, the shortest gap between queries could make a healthy service drop out of a picker.
+pub const shortest_lifetime = 5s
+
+pub type Picker {
+  pub readonly kind: Text,
+  cache: Cache = Cache(),
+  last_asked: Time? = none,
+  regular_due: Time,
+  gap: Duration = shortest_gap,
+  // Thousandths by which this picker's refreshes are late. Pickers hear the same replies, so
+  // without this they would all ask at once. With it, the first one's query serves the rest.
+  lateness: Int,
+}
+
+pub fn Picker.open(kind: Str, now: Time, edit rng: Rng) -> Picker {
+  Picker { kind, regular_due: now + rng.between(20, 120) * 1ms, lateness: rng.below(20) }
+}
+
+pub fn Picker.hear(edit self, record: Record, now: Time) {
+  if record.service.kind == @kind { @cache.hear(record, now) }
+}
+
+pub fn Picker.hear_goodbye(edit self, service: Service, now: Time) {
+  if service.kind == @kind { @cache.hear_goodbye(service, now) }
+}
+
+// What the picker shows, in order of name.
+pub fn Picker.contents(self, now: Time) -> List<Entry> {
+  claim every entry in result { now < entry.expires and not entry.is_withdrawn }
+  claim is_permutation(result, @cache.live_entries(now))
+
+  var entries = @cache.live_entries(now)
+  entries.sort_by(entry => (entry.service.name.key[..], entry.service.id.device))
+  entries
+}
+
+// The first of an entry's refresh points that has had no query since.
+fn Picker.refresh_due(self, entry: Entry) -> Time? {
+  for point in refresh_points {
+    left = entry.service.lifetime / 1000 * (point - @lateness)
+    due = entry.expires - left.round_down(1ms)
+    if @last_asked is not some(asked) or asked < due { return due }
+  }
+
+  none
+}
+
+fn Picker.query_due(self, now: Time) -> Time {
+  claim if @last_asked is some(asked) { result >= asked + 1s }
+
+  var due = @regular_due
+  for _, entry in @cache.entries {
+    if entry.is_live(now) and @refresh_due(entry) is some(refresh) { due = min(due, refresh) }
+  }
+
+  if @last_asked is some(asked) { max(due, asked + shortest_gap) } else { due }
+}
+
+// When the picker next has to ask, or to drop a service.
+pub fn Picker.next_due(self, now: Time) -> Time {
+  var due = @query_due(now)
+  for _, entry in @cache.entries {
+    if entry.is_live(now) { due = min(due, entry.expires) }
+  }
+
+  due
+}
+
+// Returns a query, if one is due.
+pub fn Picker.wake(edit self, now: Time) -> Query? {
+  claim if result is not none and old @last_asked is some(asked) { now >= asked + 1s }
+  claim @last_asked == if result is none { old @last_asked } else { now }
+
+  if now < @query_due(now) { return none }
+  @last_asked = now
+  @regular_due = now + @gap
+  @gap = min(@gap * 2, longest_gap)
+  known = Map.of(@cache.records(now), record => (record.service.id, record))
+  Query { kind: @kind, known }
+}
