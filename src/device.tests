@@ -1,0 +1,96 @@
+import random
+import ./samples { cast }
+
+const television = Setup { services: [ServiceSetup { kind: "cast", name: "TV", lifetime: 100s }] }
+
+fn plugged_in(setup: Setup, now: Time = 10s) -> Device {
+  var device = Device(1, setup, random.new(1))
+  device.plug_in(now)
+  device
+}
+
+fn Device.run(edit self, from: Time, until: Time) -> List<Act> {
+  var acts = List<Act>(), now = from
+  while @next_due(now) is some(due) and due < until {
+    now = due
+    acts.append(@wake(now))
+  }
+
+  acts
+}
+
+fn established(setup: Setup) -> Device {
+  var device = plugged_in(setup)
+  _ = device.run(10s, 15s)
+  device
+}
+
+fn query(kind: Str, known: [Record] = []) -> Packet {
+  :query(Query { kind, known: Map.of(known, record => (record.service.id, record)) })
+}
+
+test "a device answers only for its own kind, and only once its probing is over" {
+  var device = plugged_in(television)
+  service = device.offers[0].service
+  expect device.hear(query("cast"), 10s).is_empty()
+  expect device.run(10s, 15s) == [
+    :send(:probe(service)),
+    :send(:probe(service)),
+    :send(:probe(service)),
+    :take_name(service),
+    :send(:announcement(service)),
+    :send(:announcement(service)),
+  ]
+
+  expect device.hear(query("audio"), 15s).is_empty() and device.next_due(15s) is none
+  expect device.hear(query("cast"), 20s).is_empty()
+  expect device.run(20s, 20121ms) == [:send(:reply([Record.fresh(service)]))]
+}
+
+test "each withheld answer is reported with its reason" {
+  var device = established(television)
+  record = Record.fresh(device.offers[0].service)
+  expect device.hear(query("cast", [record]), 20s) == [:withhold(:asker_knows, 1)]
+  expect device.next_due(20s) is none
+
+  for _ in 0..3 { _ = device.hear(query("cast"), 30s) }
+  expect device.run(30s, 31s) == [:send(:reply([record])), :withhold(:other_reply, 2)]
+}
+
+test "a name is defended against a later claim in any kind of packet" {
+  var device = established(television)
+  rival = cast(0, since: 19s)
+  packet = each(Packet.probe(rival), :announcement(rival), :reply([Record.fresh(rival)]))
+  expect device.hear(packet, 20s) == [:send(:announcement(device.offers[0].service))]
+}
+
+test "a loser says goodbye, drops the answer that it owed, and keeps its new name when unplugged" {
+  var device = established(television)
+  given_up = device.offers[0].service
+  _ = device.hear(query("cast"), 20s)
+  expect device.hear(:announcement(cast(0)), 20s)
+    == [:rename(Renaming { given_up, new_name: "TV (2)", winner: 0 }), :send(:goodbye(given_up))]
+  expect device.run(20s, 20700ms).all(act => act is :send(:probe(_)))
+
+  device.unplug()
+  device.plug_in(30s)
+  _ = device.run(30s, 35s)
+  expect device.services_in_use().map(service => service.name.text) == ["TV (2)"]
+}
+
+test "shutting down withdraws only the names that are in use" {
+  var device = established(television), newcomer = plugged_in(television)
+  expect device.shut_down() == [:send(:goodbye(device.offers[0].service))]
+  expect newcomer.shut_down().is_empty()
+  expect device.next_due(20s) is none and newcomer.wake(20s).is_empty()
+}
+
+test "a picker forgets what it showed when the power goes" {
+  var device = plugged_in(Setup { picker_kinds: ["cast"] })
+  _ = device.hear(:announcement(cast(0)), 10s)
+  expect device.pickers[0].contents(11s).size == 1
+
+  device.unplug()
+  device.plug_in(12s)
+  expect device.pickers[0].contents(12s).is_empty()
+}
