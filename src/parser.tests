@@ -1,0 +1,85 @@
+import ./device { Setup }
+
+test "every kind of line is read, and steps are put in order" {
+  scenario = parse("""
+    # Comments and blank lines are skipped.
+
+    device tv on lounge
+      offers cast "Ann's TV #1" for 2m  # the big one
+    device phone on loft unplugged
+      browses cast
+    at 1m unplug tv
+    at 1.5s plug phone
+    at 1m join lounge loft
+    at 1m10s shutdown phone
+    lose 10%
+    lose 100% from tv to phone between 5s and 6s
+    end 5m
+    """)
+  service = ServiceSetup { kind: "cast", name: "Ann's TV #1", lifetime: 2m }
+  expect scenario == Scenario {
+    networks: ["lounge", "loft"],
+    members: [
+      Member { name: "tv", network: 0, starts_on: true, setup: Setup { services: [service] } },
+      Member {
+        name: "phone",
+        network: 1,
+        starts_on: false,
+        setup: Setup { picker_kinds: ["cast"] },
+      },
+    ],
+    steps: [
+      Step { at: 1500ms, action: :plug_in(1) },
+      Step { at: 60s, action: :unplug(0) },
+      Step { at: 60s, action: :join(0, 1) },
+      Step { at: 70s, action: :shut_down(1) },
+    ],
+    losses: [
+      LossRule { percent: 10 },
+      LossRule { percent: 100, sender: 0, receiver: 1, period: (5s, 6s) },
+    ],
+    end: 5m,
+  }
+}
+
+// Returns what's wrong with a line that follows a good start.
+fn mistake_in(line: Str) -> Text {
+  _ = parse("end 1m\ndevice tv on lounge\nbrowses cast\n{line}") catch e {
+    return if e.line == 4 { e.message } else { "wrong line" }
+  }
+
+  "nothing"
+}
+
+test mistake_in {
+  "hello"                          => "a line starts with device, offers, browses, at, lose or end"
+  "device radio"                   => "expected: device NAME on NETWORK [unplugged]"
+  "device tv on loft"              => "tv is declared twice"
+  "offers cast Living Room for 1m" => `expected: offers KIND "NAME" for LIFETIME`
+  `offers cast "TV for 1m`         => "a quote isn't closed"
+  `offers cast " " for 1m`         => "a word is blank"
+  "offers cast T\u{1b}V for 1m"    => "a word has a control character in it"
+  "offers cast TV for 4999ms"      => "a lifetime is 5s or more"
+  "offers cast TV for 5s"          => "nothing"
+  "offers cast TV for 120"         => "120 isn't a time, such as 1.5s or 2m30s"
+  "browses cast"                   => "tv already browses cast"
+  "at 1s unplug radio"             => "no device above is named radio"
+  "at 1s join lounge loft"         => "no device above is on a network named loft"
+  "at 1s plug tv"                  => "tv is already on by then"
+  "at 1m unplug tv"                => "this isn't before the end"
+  "at -1s unplug tv"               => "a time is a whole number of milliseconds, and isn't negative"
+  "at 1.5ms unplug tv"             => "a time is a whole number of milliseconds, and isn't negative"
+  "lose 101%"                      => "a loss is a whole number from 0% to 100%"
+  "lose 5% to"                     => "expected: lose N% [from DEVICE] [to DEVICE] [between TIME and TIME]"
+  "lose 5% between 2s and 2s"      => "the period has to end after it starts"
+  "end 2m"                         => "the end is given twice"
+}
+
+test "a service needs a device, and a scenario needs an end" {
+  expect parse("offers cast TV for 1m") fails Mistake {
+    line: 1,
+    message: "this belongs below a device line",
+  }
+
+  expect parse("") fails Mistake { line: none, .. }
+}
