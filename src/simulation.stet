@@ -1,0 +1,150 @@
+// Runs a scenario's devices on the simulated network, jumping from one busy instant to the next.
+import random
+import ./cache { Entry }
+import ./device { Act, Device }
+import ./network { Delivery, Network }
+import ./scenario { Action, Scenario }
+import ./service { Address, Service, Time }
+
+// A change in what a picker shows.
+pub data PickerChange { device: Address, kind: Text, before: List<Entry>, after: List<Entry> }
+
+pub type Event = step(Action) | arrival(Delivery) | act(Address, Act) | picker(PickerChange)
+
+pub data Instant { now: Time, events: List<Event> }
+
+type Node {
+  device: Device,
+  due: Time?,
+  shown: List<List<Entry>>,  // for each of its pickers
+}
+
+pub type Simulation {
+  pub readonly scenario: Scenario,
+  nodes: List<Node>,
+  network: Network,
+  steps_done: Size = 0,
+}
+
+// The network and each device have their own random numbers, all from this seed.
+pub fn Simulation.new(scenario: Scenario, seed: Int) -> Simulation {
+  var nodes = List<Node>()
+  for address, member in scenario.members {
+    var device = Device(address, member.setup, random.stream(seed, address + 1))
+    if member.starts_on { device.plug_in(0s) }
+    shown = member.setup.picker_kinds.map(_ => List<Entry>())
+    nodes.push(Node { due: device.next_due(0s), device, shown })
+  }
+
+  Simulation { scenario, nodes, network: Network(scenario, random.stream(seed, 0)) }
+}
+
+fn Simulation.next_due(self) -> Time? {
+  var times = @nodes.filter_map(node => node.due)
+  if @network.next_due() is some(due) { times.push(due) }
+  if @scenario.steps.get(@steps_done) is some(step) { times.push(step.at) }
+  times.min()
+}
+
+// Runs the next instant: first the scenario's steps, then the packets that arrive, and then the
+// devices' timers. Returns none at the scenario's end.
+pub fn Simulation.advance(edit self) -> Instant? {
+  now = try @next_due()
+  if now >= @scenario.end { return none }
+
+  var instant = Instant { now, events: [] }
+  while @scenario.steps.get(@steps_done) is some(step) and step.at == now {
+    @steps_done += 1
+    @take_step(step.action, edit instant)
+  }
+
+  while @network.deliver(now, address => @nodes[address].device.is_on) is some(delivery) {
+    instant.events.push(:arrival(delivery))
+    for receiver in delivery.heard_by {
+      @carry_out(receiver, @nodes[receiver].device.hear(delivery.packet, now), edit instant)
+    }
+  }
+
+  for address in 0..@nodes.size {
+    if @nodes[address].due != now { continue }
+    @carry_out(address, @nodes[address].device.wake(now), edit instant)
+    @look_at_pickers(address, edit instant)
+    @nodes[address].due = @nodes[address].device.next_due(now)
+  }
+
+  instant
+}
+
+fn Simulation.take_step(edit self, action: Action, edit instant: Instant) {
+  instant.events.push(:step(action))
+  match action {
+    :plug_in(address) => {
+      @nodes[address].device.plug_in(instant.now)
+      @carry_out(address, [], edit instant)
+    }
+    :unplug(address) => {
+      @nodes[address].device.unplug()
+      @carry_out(address, [], edit instant)
+    }
+    :shut_down(address) => @carry_out(address, @nodes[address].device.shut_down(), edit instant)
+    :join(first, second) => @network.join(first, second)
+  }
+}
+
+// Follows every change to a device, which may also have changed its pickers and its timers.
+fn Simulation.carry_out(edit self, address: Address, take acts: List<Act>, edit instant: Instant) {
+  @nodes[address].due = instant.now
+  for act in take acts {
+    if act is :send(packet) { @network.send(address, packet, instant.now) }
+    instant.events.push(:act(address, act))
+  }
+}
+
+fn Simulation.look_at_pickers(edit self, address: Address, edit instant: Instant) {
+  for index, kind in @scenario.members[address].setup.picker_kinds {
+    after = @picker_contents(address, index, instant.now)
+    edit before = @nodes[address].shown[index]
+    if not shows_the_same(before, after) {
+      instant.events.push(:picker(PickerChange { device: address, kind, before, after }))
+    }
+
+    before = after
+  }
+}
+
+// A longer lifetime, or a device's fresh claim to its own name, isn't a change that anyone sees.
+pub fn looks_the_same(a: Entry, b: Entry) -> Bool {
+  a.service.id == b.service.id and a.service.name.text == b.service.name.text
+}
+
+fn shows_the_same(a: [Entry], b: [Entry]) -> Bool {
+  if a.size != b.size { return false }
+  for at, entry in a {
+    if not looks_the_same(entry, b[at]) { return false }
+  }
+
+  true
+}
+
+// `index` is the picker's position in the device's setup. A device that's off shows nothing.
+pub fn Simulation.picker_contents(self, address: Address, index: Size, now: Time) -> List<Entry> {
+  claim every entry in result { now < entry.expires and not entry.is_withdrawn }
+
+  device = @nodes[address].device
+  if device.is_on { device.pickers[index].contents(now) } else { [] }
+}
+
+// Pairs of services on one network that use the same name, since the loser hasn't heard the winner.
+pub fn Simulation.open_clashes(self) -> List<(Service, Service)> {
+  services = @nodes.flat_map(node => node.device.services_in_use())
+  var clashes = List<(Service, Service)>()
+  for at, first in services {
+    for second in services[at + 1..] {
+      if first.clashes_with(second) and @network.connects(first.id.device, second.id.device) {
+        clashes.push((first, second))
+      }
+    }
+  }
+
+  clashes
+}

@@ -1,0 +1,76 @@
+import ./parser { parse }
+
+// What a run came to, with each picker's contents as "name@address".
+type Outcome {
+  pickers: List<(Time, List<Text>)> = [],
+  renamings: List<(Address, Text)> = [],
+  open_clash_count: Int = 0,
+}
+
+fn outcome_of(lines: [Str], seed: Int) -> Outcome {
+  var simulation = Simulation(parse(lines.join("\n")), seed), outcome = Outcome {}
+  while simulation.advance() is some(instant) {
+    for event in instant.events {
+      if event is :picker(change) {
+        names = change.after.map(entry => "{entry.service.name.text}@{entry.service.id.device}")
+        outcome.pickers.push((instant.now, names))
+      }
+
+      if event is :act(address, :rename(renaming)) {
+        outcome.renamings.push((address, renaming.new_name))
+      }
+    }
+  }
+
+  outcome.open_clash_count = simulation.open_clashes().size
+  outcome
+}
+
+const tv = "device tv on lounge\noffers cast TV for 20s"
+const phone = "device phone on lounge\nbrowses cast"
+
+test "a healthy service appears within about a second, and never drops out" (seed: Int) {
+  lifetime = each("5s", "20s", "1h")
+  outcome =
+    outcome_of(["device tv on lounge", "offers cast TV for {lifetime}", phone, "end 2m"], seed)
+  expect outcome.pickers is [(at, ["TV@0"])] and at <= 1005ms
+}
+
+test "a picker that opens late fills in a quarter of a second" (seed: Int) {
+  late_phone = "device phone on lounge unplugged\nbrowses cast\nat 10s plug phone"
+  outcome = outcome_of([tv, late_phone, "end 1m"], seed)
+  expect outcome.pickers is [(at, ["TV@0"])] and 10s < at <= 10250ms
+}
+
+test "an unplugged service stays one lifetime after its last announcement" (seed: Int) {
+  outcome = outcome_of([tv, phone, "at 5s unplug tv", "end 1m"], seed)
+  expect outcome.pickers is [(added, ["TV@0"]), (removed, [])] and removed == added - 5ms + 21s
+}
+
+test "a service that's shut down goes at once" (seed: Int) {
+  outcome = outcome_of([tv, phone, "at 5s shutdown tv", "end 1m"], seed)
+  expect outcome.pickers is [_, (removed, [])] and removed == 5005ms
+}
+
+test "a newcomer is renamed before anyone sees it" (seed: Int) {
+  newcomer = "device new on lounge unplugged\noffers cast tv for 20s\nat 10s plug new"
+  outcome = outcome_of([newcomer, tv, phone, "end 1m"], seed)
+  expect outcome.renamings == [(0, "tv (2)")]
+  expect outcome.pickers.map(change => change.1) == [["TV@1"], ["TV@1", "tv (2)@0"]]
+}
+
+test "two services of one device settle a clash like any others" (seed: Int) {
+  outcome = outcome_of([tv, "offers cast TV for 20s", "browses cast", "lose 100%", "end 1m"], seed)
+  expect outcome.pickers.last()?.1 == ["TV@0", "TV (2)@0"]
+}
+
+test "after a join, the older claim keeps the name as soon as a picker asks" (seed: Int) {
+  loft = "device new on loft unplugged\noffers cast TV for 20s\nat 5s plug new"
+  join = "at 30s join lounge loft\nend 2m"
+  outcome = outcome_of([loft, tv, phone, join], seed)
+  expect outcome.renamings == [(0, "TV (2)")] and outcome.open_clash_count == 0
+  expect outcome.pickers.last()?.1 == ["TV@1", "TV (2)@0"]
+
+  expect outcome_of([loft, tv, join], seed) == Outcome { open_clash_count: 1 }
+  expect outcome_of([loft, tv, phone, "end 2m"], seed).open_clash_count == 0
+}
