@@ -11,7 +11,10 @@ pub data ServiceSetup { kind: Text, name: Text, lifetime: Duration }
 
 pub data Setup { services: List<ServiceSetup> = [], picker_kinds: List<Text> = [] }
 
-pub type Reason = asker_knows | other_reply
+pub table Reason | explanation: Str {
+  asker_knows    | "the asker's copy had enough lifetime left"
+  other_reply    | "another reply had enough lifetime left"
+}
 
 pub data Renaming { given_up: Service, new_name: Text, winner: Address }
 

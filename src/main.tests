@@ -1,0 +1,61 @@
+// These tests run the real main on a simulated machine.
+import server/scenarios { CommandResult, run_command }
+
+const lounge = """
+  device tv on lounge
+    offers cast "Living Room" for 20s
+  device new-tv on loft unplugged
+    offers cast "living room" for 20s
+  device phone on lounge
+    browses cast
+  lose 100% from tv to phone between 0s and 900ms
+  at 2s join lounge loft
+  at 4s plug new-tv
+  at 8s unplug tv
+  at 30s shutdown new-tv
+  end 40s
+  """
+
+const lounge_report: [u8] = embed "golden/lounge.txt"
+
+fn with_tool(scene: fn()) {
+  scenarios.run(main, autostart: false, files: [("lounge", lounge)], scene)
+}
+
+test "the report shows pickers over time, and renamings" with scenarios {
+  with_tool(() => {
+    expect run_command("lounge") == CommandResult { stdout: lounge_report.utf8_lossy() }
+    expect run_command("-", input: lounge) == CommandResult { stdout: lounge_report.utf8_lossy() }
+  })
+}
+
+test "--packets adds the packets, who missed them, and the withheld answers" with scenarios {
+  with_tool(() => {
+    report = run_command("lounge --packets").stdout
+    expect report.contains(`tv      probes for cast "Living Room"`)
+    expect report.contains("missed by phone")
+    expect report.contains(`knows cast "Living Room" on tv, `)
+    expect report.contains("withholds 1 answer: the asker's copy had enough lifetime left")
+    expect report.contains(`new-tv  says goodbye for cast "living room (2)"`)
+  })
+}
+
+test "a seed repeats its run, and another seed gives another" with scenarios {
+  with_tool(() => {
+    report = run_command("lounge --packets --seed 7").stdout
+    expect run_command("lounge --packets --seed 7").stdout == report
+    expect run_command("lounge --packets --seed 8").stdout != report
+  })
+}
+
+test "a mistake in the scenario exits with 1, and one in the command with 2" with scenarios {
+  with_tool(() => {
+    expect run_command("-", input: "end 1m\nat 1s plug tv")
+      == CommandResult { exit_code: 1, stderr: "livingroom: line 2: no device above is named tv\n" }
+    expect run_command("-", input: "").stderr
+      == "livingroom: the scenario: there's no end line, such as: end 5m\n"
+    expect run_command("x")
+      == CommandResult { exit_code: 2, stderr: "livingroom: \"x\": no such file or folder\n" }
+    expect run_command("lounge --seed x").exit_code == 2
+  })
+}
