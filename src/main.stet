@@ -5,6 +5,7 @@ import system
 import ./parser { Mistake }
 import ./scenario { Scenario }
 import ./simulation { Simulation }
+import ./summary { Summary }
 import ./timeline { Timeline }
 
 // Simulates televisions and speakers that find each other's services on a home network.
@@ -23,9 +24,15 @@ fn read_scenario(file: cli.FileOrDash) -> Scenario {
 }
 
 fn print_report(scenario: Scenario, options: Options, add: fn([u8]) fails io.Error) {
-  var simulation = Simulation(scenario, options.seed)
+  var simulation = Simulation(scenario, options.seed), summary = Summary {}
   timeline = Timeline(scenario, options.packets)
-  while simulation.advance() is some(instant) { add(timeline.describe(instant)) }
+  add("Timeline\n")
+  while simulation.advance() is some(instant) {
+    add(timeline.describe(instant))
+    summary.add(instant)
+  }
+
+  add(summary.describe(simulation))
 }
 
 fn main() -> u8 {

@@ -22,7 +22,7 @@ fn with_tool(scene: fn()) {
   scenarios.run(main, autostart: false, files: [("lounge", lounge)], scene)
 }
 
-test "the report shows pickers over time, and renamings" with scenarios {
+test "the report shows pickers over time, renamings and the answers saved" with scenarios {
   with_tool(() => {
     expect run_command("lounge") == CommandResult { stdout: lounge_report.utf8_lossy() }
     expect run_command("-", input: lounge) == CommandResult { stdout: lounge_report.utf8_lossy() }
@@ -37,6 +37,26 @@ test "--packets adds the packets, who missed them, and the withheld answers" wit
     expect report.contains(`knows cast "Living Room" on tv, `)
     expect report.contains("withholds 1 answer: the asker's copy had enough lifetime left")
     expect report.contains(`new-tv  says goodbye for cast "living room (2)"`)
+  })
+}
+
+test "the summary lists what pickers show at the end, and clashes that nobody has heard"
+    with scenarios {
+  input = """
+    device a on lounge
+      offers cast TV for 1m
+      offers audio Radio for 1m
+      browses audio
+    device b on loft
+      offers cast TV for 1m
+    at 5s join lounge loft
+    end 10s
+    """
+  with_tool(() => {
+    report = run_command("-", input: input).stdout
+    expect report.contains("\n  a's audio picker shows 1 service\n    \"Radio\" on a\n")
+    expect report.contains("\nRenamings: none\n")
+    expect report.contains("\nClashes not yet settled\n  a and b both offer cast \"TV\"\n")
   })
 }
 

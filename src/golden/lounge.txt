@@ -1,3 +1,4 @@
+Timeline
     0.817s  tv      offers cast "Living Room"
     1.157s  phone   cast picker shows 1 service
                       + "Living Room" on tv
@@ -15,3 +16,17 @@
    30.000s  new-tv  shuts down
    30.005s  phone   cast picker shows nothing
                       - "living room (2)" on new-tv is gone
+
+Pickers at 40.000s
+  phone's cast picker shows nothing
+
+Renamings
+  4.115s  new-tv  cast "living room" to "living room (2)"
+
+Clashes not yet settled: none
+
+Traffic
+  24  packets sent
+   4  times that a device missed a packet
+   2  answers sent
+   7  answers saved: 7 by the asker's copy, 0 by another reply

@@ -1,0 +1,100 @@
+// Adds up a run, for the last part of the report.
+import unicode
+import ./device { Act, Renaming }
+import ./service { Time }
+import ./simulation { Instant, Simulation }
+import ./timeline { count_services, describe_entry, label, seconds }
+
+pub data Summary {
+  renamings: List<(Time, Renaming)> = [],
+  answers_sent: Int = 0,  // records in replies, and so not announcements
+  saved_by_asker: Int = 0,
+  saved_by_reply: Int = 0,
+  packets_sent: Int = 0,
+  packets_missed: Int = 0,  // once for each device that missed one
+}
+
+pub fn Summary.add(edit self, instant: Instant) {
+  for event in instant.events {
+    match event {
+      :act(_, act) => @add_act(act, instant.now)
+      :arrival(delivery) => @packets_missed += delivery.missed_by.size
+      :step(_) | :picker(_) => {}
+    }
+  }
+}
+
+fn Summary.add_act(edit self, act: Act, now: Time) {
+  match act {
+    :send(packet) => {
+      @packets_sent += 1
+      if packet is :reply(records) { @answers_sent += records.size }
+    }
+    :rename(renaming) => @renamings.push((now, renaming))
+    :withhold(:asker_knows, count) => @saved_by_asker += count
+    :withhold(:other_reply, count) => @saved_by_reply += count
+    :take_name(_) => {}
+  }
+}
+
+// Call this once the simulation has ended.
+pub fn Summary.describe(self, simulation: Simulation) -> Text {
+  [
+    section("Pickers at {seconds(simulation.scenario.end)}", picker_lines(simulation)),
+    section("Renamings", @renaming_lines(simulation)),
+    section("Clashes not yet settled", clash_lines(simulation)),
+    section("Traffic", @traffic_lines()),
+  ].join("")
+}
+
+fn section(title: Str, lines: [Text]) -> Text {
+  if lines.is_empty() { return "\n{title}: none\n" }
+  "\n{title}\n  {lines.join("\n  ")}\n"
+}
+
+fn picker_lines(simulation: Simulation) -> List<Text> {
+  scenario = simulation.scenario
+  var lines = List<Text>()
+  for address, member in scenario.members {
+    for index, kind in member.setup.picker_kinds {
+      entries = simulation.picker_contents(address, index, scenario.end)
+      lines.push("{member.name}'s {kind} picker shows {count_services(entries.size)}")
+      for entry in entries { lines.push("  {describe_entry(entry, scenario)}") }
+    }
+  }
+
+  lines
+}
+
+fn Summary.renaming_lines(self, simulation: Simulation) -> List<Text> {
+  rows = @renamings.map(((at, renaming)) => {
+    device = simulation.scenario.members[renaming.given_up.id.device].name
+    row: List<Text> = [seconds(at), device, "{label(renaming.given_up)} to \"{renaming.new_name}\""]
+    row
+  })
+
+  table_lines(rows)
+}
+
+fn clash_lines(simulation: Simulation) -> List<Text> {
+  members = simulation.scenario.members
+  simulation.open_clashes().map(((first, second)) => {
+    "{members[first.id.device].name} and {members[second.id.device].name} both offer {label(first)}"
+  })
+}
+
+fn Summary.traffic_lines(self) -> List<Text> {
+  saved = @saved_by_asker + @saved_by_reply
+  reasons = "{@saved_by_asker} by the asker's copy, {@saved_by_reply} by another reply"
+  table_lines([
+    ["{@packets_sent}", "packets sent"],
+    ["{@packets_missed}", "times that a device missed a packet"],
+    ["{@answers_sent}", "answers sent"],
+    ["{saved}", "answers saved: {reasons}"],
+  ])
+}
+
+// The first column holds numbers.
+fn table_lines(rows: [List<Text>]) -> List<Text> {
+  unicode.format_table(rows, [:right]).lines().map(line => "{line}")
+}
