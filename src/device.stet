@@ -1,15 +1,20 @@
 // The rules that one device follows. It takes packets and the time, and returns what it does. It
 // knows nothing of the network, or of other devices apart from what their packets say.
 import random { Rng }
+import ./cache { Cache }
 import ./offer { Offer }
 import ./packet { Packet, Query, Record }
 import ./picker { Picker }
-import ./responder { Responder }
+import ./responder { Responder, has_enough_left }
 import ./service { Address, Service, ServiceId, Time }
 
 pub data ServiceSetup { kind: Text, name: Text, lifetime: Duration }
 
-pub data Setup { services: List<ServiceSetup> = [], picker_kinds: List<Text> = [] }
+pub data Setup {
+  services: List<ServiceSetup> = [],
+  picker_kinds: List<Text> = [],
+  is_relay: Bool = false,  // whether it also answers for other devices, from what it has overheard
+}
 
 pub table Reason | explanation: Str {
   asker_knows    | "the asker's copy had enough lifetime left"
@@ -27,11 +32,13 @@ pub type Act =
 pub type Device {
   address: Address,
   picker_kinds: List<Text>,
+  is_relay: Bool,
   rng: Rng,
   pub readonly is_on: Bool = false,
   pub readonly offers: List<Offer>,  // names are the one thing that outlasts a loss of power
   pub readonly pickers: List<Picker> = [],
   responder: Responder = Responder(),
+  overheard: Cache = Cache(),  // other devices' services, which only a relay keeps
 }
 
 // The device starts with its power off.
@@ -43,7 +50,7 @@ pub fn Device.new(address: Address, setup: Setup, rng: Rng) -> Device {
     )
   }
 
-  Device { address, picker_kinds: setup.picker_kinds, rng, offers }
+  Device { address, picker_kinds: setup.picker_kinds, is_relay: setup.is_relay, rng, offers }
 }
 
 pub fn Device.plug_in(edit self, now: Time) {
@@ -59,6 +66,7 @@ pub fn Device.unplug(edit self) {
   @is_on = false
   @pickers.clear()
   @responder = Responder()
+  @overheard = Cache()
 }
 
 // An orderly stop, which withdraws the device's services first.
@@ -73,8 +81,12 @@ pub fn Device.services_in_use(self) -> List<Service> {
   @offers.filter_map(offer => if offer.is_in_use() { offer.service } else { none })
 }
 
-// What the device could tell an asker now.
-fn Device.answers(self) -> List<Record> { @services_in_use().map(service => Record.fresh(service)) }
+// What the device could tell an asker now. A relay's copy is only an answer while it has enough
+// lifetime left. After that the service's own device has to speak, which renews every copy.
+fn Device.answers(self, now: Time) -> List<Record> {
+  own = @services_in_use().map(service => Record.fresh(service))
+  own + @overheard.records(now).filter(record => has_enough_left(record))
+}
 
 // When the device next needs `wake`, unless it hears something first.
 pub fn Device.next_due(self, now: Time) -> Time? {
@@ -102,7 +114,7 @@ pub fn Device.wake(edit self, now: Time) -> List<Act> {
   }
 
   if @responder.next_due() is some(due) and due <= now {
-    reply = @responder.reply(@answers())
+    reply = @responder.reply(@answers(now))
     if not reply.records.is_empty() { acts.push(:send(:reply(reply.records))) }
     note_withheld(:other_reply, reply.shared_count, edit acts)
   }
@@ -110,15 +122,15 @@ pub fn Device.wake(edit self, now: Time) -> List<Act> {
   acts
 }
 
-pub fn Device.hear(edit self, packet: Packet, now: Time) -> List<Act> {
+pub fn Device.hear(edit self, sender: Address, packet: Packet, now: Time) -> List<Act> {
   require @is_on
 
   var acts = List<Act>()
   match packet {
     :probe(service) => @hear_claim(service, now, edit acts)
-    :announcement(service) => @hear_record(Record.fresh(service), now, edit acts)
-    :reply(records) => for record in records { @hear_record(record, now, edit acts) }
-    :goodbye(service) => for edit picker in @pickers { picker.hear_goodbye(service, now) }
+    :announcement(service) => @hear_record(sender, Record.fresh(service), now, edit acts)
+    :reply(records) => for record in records { @hear_record(sender, record, now, edit acts) }
+    :goodbye(service) => @hear_goodbye(service, now)
     :query(query) => @hear_query(query, now, edit acts)
   }
 
@@ -140,18 +152,44 @@ fn Device.hear_claim(edit self, rival: Service, now: Time, edit acts: List<Act>)
   }
 }
 
-fn Device.hear_record(edit self, record: Record, now: Time, edit acts: List<Act>) {
-  @hear_claim(record.service, now, edit acts)
+// A relayed claim may be from a device that has gone, so nobody yields to one. Speaking up settles
+// the clash if the rival is still there.
+fn Device.hear_relayed_claim(self, rival: Service, edit acts: List<Act>) {
+  for offer in @offers {
+    if offer.is_in_use() and offer.service.clashes_with(rival) {
+      acts.push(:send(:announcement(offer.service)))
+    }
+  }
+}
+
+fn Device.relays_for(self, service: Service) -> Bool { @is_relay and service.id.device != @address }
+
+fn Device.hear_goodbye(edit self, service: Service, now: Time) {
+  for edit picker in @pickers { picker.hear_goodbye(service, now) }
+  if @relays_for(service) { @overheard.hear_goodbye(service, now) }
+}
+
+fn Device.hear_record(edit self, sender: Address, record: Record, now: Time, edit acts: List<Act>) {
+  if sender == record.service.id.device {
+    @hear_claim(record.service, now, edit acts)
+  } else {
+    @hear_relayed_claim(record.service, edit acts)
+  }
+
+  if @relays_for(record.service) { @overheard.hear(record, now) }
   for edit picker in @pickers { picker.hear(record, now) }
   note_withheld(:other_reply, @responder.overhear(record), edit acts)
 }
 
 fn Device.hear_query(edit self, query: Query, now: Time, edit acts: List<Act>) {
-  answers = @services_in_use().filter(service => service.kind == query.kind)
+  answers =
+    @answers(now).map(record => record.service).filter(service => service.kind == query.kind)
   if answers.is_empty() { return }
 
-  // The wait keeps devices from all replying at once, and lets one reply serve several askers.
-  due = now + @rng.between(20, 120) * 1ms
+  // The wait keeps devices from all replying at once, and lets one reply serve several askers. A
+  // relay's is short enough that the others hear its reply before they would send their own.
+  wait_ms = if @is_relay { @rng.between(1, 14) } else { @rng.between(20, 120) }
+  due = now + wait_ms * 1ms
   note_withheld(:asker_knows, @responder.hear_query(answers, query.known, due), edit acts)
 }
 

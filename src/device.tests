@@ -32,7 +32,7 @@ fn query(kind: Str, known: [Record] = []) -> Packet {
 test "a device answers only for its own kind, and only once its probing is over" {
   var device = plugged_in(television)
   service = device.offers[0].service
-  expect device.hear(query("cast"), 10s).is_empty()
+  expect device.hear(0, query("cast"), 10s).is_empty()
   expect device.run(10s, 15s) == [
     :send(:probe(service)),
     :send(:probe(service)),
@@ -42,18 +42,18 @@ test "a device answers only for its own kind, and only once its probing is over"
     :send(:announcement(service)),
   ]
 
-  expect device.hear(query("audio"), 15s).is_empty() and device.next_due(15s) is none
-  expect device.hear(query("cast"), 20s).is_empty()
+  expect device.hear(0, query("audio"), 15s).is_empty() and device.next_due(15s) is none
+  expect device.hear(0, query("cast"), 20s).is_empty()
   expect device.run(20s, 20121ms) == [:send(:reply([Record.fresh(service)]))]
 }
 
 test "each withheld answer is reported with its reason" {
   var device = established(television)
   record = Record.fresh(device.offers[0].service)
-  expect device.hear(query("cast", [record]), 20s) == [:withhold(:asker_knows, 1)]
+  expect device.hear(0, query("cast", [record]), 20s) == [:withhold(:asker_knows, 1)]
   expect device.next_due(20s) is none
 
-  for _ in 0..3 { _ = device.hear(query("cast"), 30s) }
+  for _ in 0..3 { _ = device.hear(0, query("cast"), 30s) }
   expect device.run(30s, 31s) == [:send(:reply([record])), :withhold(:other_reply, 2)]
 }
 
@@ -61,14 +61,14 @@ test "a name is defended against a later claim in any kind of packet" {
   var device = established(television)
   rival = cast(0, since: 19s)
   packet = each(Packet.probe(rival), :announcement(rival), :reply([Record.fresh(rival)]))
-  expect device.hear(packet, 20s) == [:send(:announcement(device.offers[0].service))]
+  expect device.hear(0, packet, 20s) == [:send(:announcement(device.offers[0].service))]
 }
 
 test "a loser says goodbye, drops the answer that it owed, and keeps its new name when unplugged" {
   var device = established(television)
   given_up = device.offers[0].service
-  _ = device.hear(query("cast"), 20s)
-  expect device.hear(:announcement(cast(0)), 20s)
+  _ = device.hear(0, query("cast"), 20s)
+  expect device.hear(0, :announcement(cast(0)), 20s)
     == [:rename(Renaming { given_up, new_name: "TV (2)", winner: 0 }), :send(:goodbye(given_up))]
   expect device.run(20s, 20700ms).all(act => act is :send(:probe(_)))
 
@@ -87,10 +87,46 @@ test "shutting down withdraws only the names that are in use" {
 
 test "a picker forgets what it showed when the power goes" {
   var device = plugged_in(Setup { picker_kinds: ["cast"] })
-  _ = device.hear(:announcement(cast(0)), 10s)
+  _ = device.hear(0, :announcement(cast(0)), 10s)
   expect device.pickers[0].contents(11s).size == 1
 
   device.unplug()
   device.plug_in(12s)
   expect device.pickers[0].contents(12s).is_empty()
+}
+
+test "a relay answers with the lifetime that's left, while that's enough" {
+  var relay = plugged_in(Setup { is_relay: true })
+  _ = relay.hear(0, :announcement(cast(0)), 10005ms)
+  _ = relay.hear(2, query("cast"), 30s)
+  due = relay.next_due(30s) else panic("it owes an answer")
+  expect due < 30015ms
+  expect relay.wake(due) == [:send(:reply([Record { service: cast(0), left: 110s - due }]))]
+
+  expect relay.hear(2, query("cast"), 60s).is_empty() and relay.next_due(60s) is none
+}
+
+test "a relay doesn't answer for a service that has said goodbye" {
+  var relay = plugged_in(Setup { is_relay: true })
+  _ = relay.hear(0, :announcement(cast(0)), 10s)
+  _ = relay.hear(2, query("cast"), 11s)
+  _ = relay.hear(0, :goodbye(cast(0)), 11s)
+  expect relay.run(11s, 12s).is_empty()
+}
+
+test "a relay's reply saves an answer only if it has enough lifetime left" {
+  var device = established(television)
+  service = device.offers[0].service
+  _ = device.hear(0, query("cast"), 20s)
+  expect device.hear(2, :reply([Record { service, left: 49s }]), 20010ms).is_empty()
+  expect device.hear(2, :reply([Record { service, left: 51s }]), 20010ms)
+    == [:withhold(:other_reply, 1)]
+  expect device.next_due(20010ms) is none
+}
+
+test "a relayed claim makes a device speak up, but not yield" {
+  var device = established(television)
+  service = device.offers[0].service
+  expect device.hear(2, :reply([Record.fresh(cast(0))]), 20s) == [:send(:announcement(service))]
+  expect device.services_in_use() == [service]
 }

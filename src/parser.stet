@@ -45,10 +45,11 @@ fn Parser.read_line(edit self, line: Str, line_number: Int) {
     "device" => @read_device(words[1..])
     "offers" => @read_offer(words[1..])
     "browses" => @read_picker(words[1..])
+    "relays" => @read_relay(words[1..])
     "at" => @steps.push((line_number, @read_step(words[1..])))
     "lose" => @losses.push(@read_loss(words[1..]))
     "end" => @read_end(words[1..])
-    else => fail problem("a line starts with device, offers, browses, at, lose or end")
+    else => fail problem("a line starts with device, offers, browses, relays, at, lose or end")
   }
 }
 
@@ -77,6 +78,11 @@ fn Parser.read_picker(edit self, words: [Text]) {
   edit member = @members[@latest_device()]
   if member.setup.picker_kinds.has(kind) { fail problem("{member.name} already browses {kind}") }
   member.setup.picker_kinds.push(kind)
+}
+
+fn Parser.read_relay(edit self, words: [Text]) {
+  if not words.is_empty() { fail problem("expected nothing after relays") }
+  @members[@latest_device()].setup.is_relay = true
 }
 
 fn Parser.read_step(self, words: [Text]) -> Step {

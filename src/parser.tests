@@ -8,6 +8,7 @@ test "every kind of line is read, and steps are put in order" {
       offers cast "Ann's TV #1" for 2m  # the big one
     device phone on loft unplugged
       browses cast
+      relays
     at 1m unplug tv
     at 1.5s plug phone
     at 1m join lounge loft
@@ -25,7 +26,7 @@ test "every kind of line is read, and steps are put in order" {
         name: "phone",
         network: 1,
         starts_on: false,
-        setup: Setup { picker_kinds: ["cast"] },
+        setup: Setup { picker_kinds: ["cast"], is_relay: true },
       },
     ],
     steps: [
@@ -52,7 +53,7 @@ fn mistake_in(line: Str) -> Text {
 }
 
 test mistake_in {
-  "hello"                          => "a line starts with device, offers, browses, at, lose or end"
+  "hello"                          => "a line starts with device, offers, browses, relays, at, lose or end"
   "device radio"                   => "expected: device NAME on NETWORK [unplugged]"
   "device tv on loft"              => "tv is declared twice"
   "offers cast Living Room for 1m" => `expected: offers KIND "NAME" for LIFETIME`
@@ -63,6 +64,7 @@ test mistake_in {
   "offers cast TV for 5s"          => "nothing"
   "offers cast TV for 120"         => "120 isn't a time, such as 1.5s or 2m30s"
   "browses cast"                   => "tv already browses cast"
+  "relays cast"                    => "expected nothing after relays"
   "at 1s unplug radio"             => "no device above is named radio"
   "at 1s join lounge loft"         => "no device above is on a network named loft"
   "at 1s plug tv"                  => "tv is already on by then"

@@ -61,7 +61,8 @@ pub fn Simulation.advance(edit self) -> Instant? {
   while @network.deliver(now, address => @nodes[address].device.is_on) is some(delivery) {
     instant.events.push(:arrival(delivery))
     for receiver in delivery.heard_by {
-      @carry_out(receiver, @nodes[receiver].device.hear(delivery.packet, now), edit instant)
+      acts = @nodes[receiver].device.hear(delivery.sender, delivery.packet, now)
+      @carry_out(receiver, acts, edit instant)
     }
   }
 

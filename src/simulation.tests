@@ -74,3 +74,17 @@ test "after a join, the older claim keeps the name as soon as a picker asks" (se
   expect outcome_of([loft, tv, join], seed) == Outcome { open_clash_count: 1 }
   expect outcome_of([loft, tv, phone, "end 2m"], seed).open_clash_count == 0
 }
+
+test "a relay doesn't keep an unplugged service alive" (seed: Int) {
+  relays = "device r1 on lounge\nrelays\ndevice r2 on lounge\nrelays"
+  late_phone = "device phone on lounge unplugged\nbrowses cast\nat 6s plug phone"
+  outcome = outcome_of([tv, relays, late_phone, "at 5s unplug tv", "end 1m"], seed)
+  expect outcome.pickers is [(_, ["TV@0"]), (removed, [])] and 21750ms <= removed < 22s
+}
+
+test "relays don't hide a clash after a join" (seed: Int) {
+  lounge = "device a on lounge\noffers cast TV for 1h\ndevice r1 on lounge\nrelays"
+  loft = "device b on loft\noffers cast TV for 1h\ndevice r2 on loft\nrelays"
+  outcome = outcome_of([lounge, loft, phone, "at 10s join lounge loft", "end 20s"], seed)
+  expect outcome.renamings.size == 1 and outcome.open_clash_count == 0
+}
