@@ -246,8 +246,7 @@ fn Auditor.check_recovery(self) {
   }
 }
 
-test "every event in a random home keeps the rules, and the home recovers" (seed: Int) {
-  set_time_limit(120s)
+fn audit(seed: Int) {
   scenario = random_home(seed)
   var simulation = Simulation(scenario, seed)
   var auditor = Auditor {
@@ -260,3 +259,10 @@ test "every event in a random home keeps the rules, and the home recovers" (seed
   auditor.watch(Instant { now: scenario.end - 1us, events: [] })
   auditor.check_recovery()
 }
+
+test "every event in a random home keeps the rules, and the home recovers" (seed: Int) {
+  set_time_limit(120s)
+  audit(seed)
+}
+
+test "a home where a device hears its own defense just after it has lost the name" { audit(640) }

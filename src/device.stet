@@ -178,7 +178,18 @@ fn Device.hear_record(edit self, sender: Address, record: Record, now: Time, edi
 
   if @relays_for(record.service) { @overheard.hear(record, now) }
   for edit picker in @pickers { picker.hear(record, now) }
-  note_withheld(:other_reply, @responder.overhear(record), edit acts)
+
+  // An answer whose name has been given up wasn't going to be sent, so it isn't saved.
+  if @knows_of(record.service, now) {
+    note_withheld(:other_reply, @responder.overhear(record), edit acts)
+  }
+}
+
+fn Device.knows_of(self, service: Service, now: Time) -> Bool {
+  if @offers.any(offer => offer.service == service) { return true }
+  @overheard.entries.get(service.id) is some(entry)
+    and entry.service == service
+    and entry.is_live(now)
 }
 
 fn Device.hear_query(edit self, query: Query, now: Time, edit acts: List<Act>) {

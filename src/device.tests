@@ -78,6 +78,14 @@ test "a loser says goodbye, drops the answer that it owed, and keeps its new nam
   expect device.services_in_use().map(service => service.name.text) == ["TV (2)"]
 }
 
+test "an answer for a name that has been lost isn't counted as saved" {
+  var device = established(television)
+  given_up = device.offers[0].service
+  _ = device.hear(0, query("cast"), 20s)
+  _ = device.hear(0, :announcement(cast(0)), 20s)
+  expect device.hear(1, :announcement(given_up), 20s).is_empty()
+}
+
 test "shutting down withdraws only the names that are in use" {
   var device = established(television), newcomer = plugged_in(television)
   expect device.shut_down() == [:send(:goodbye(device.offers[0].service))]
