@@ -160,6 +160,9 @@ fn Auditor.watch_arrival(edit self, receiver: Address, delivery: Delivery) {
     :announcement(_) | :reply(_) => for record in records_in(delivery.packet) {
       if record.service.id.device == delivery.sender {
         @claims_heard.push((receiver, record.service))
+
+        // The name is lost here, so a later record of the same packet has no answer to save.
+        device.owed.retain(debt => not is_older_rival(record.service, debt.0))
       }
 
       device.news.get_or_insert(record.service, []).push(@now - 5ms + record.left)
@@ -266,3 +269,5 @@ test "every event in a random home keeps the rules, and the home recovers" (seed
 }
 
 test "a home where a device hears its own defense just after it has lost the name" { audit(640) }
+
+test "a home where one reply both takes a name and relays the answer for it" { audit(-32377) }
