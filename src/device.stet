@@ -5,7 +5,7 @@ import ./cache { Cache }
 import ./offer { Offer }
 import ./packet { Packet, Query, Record }
 import ./picker { Picker }
-import ./responder { Responder, has_enough_left }
+import ./responder { Reply, Responder, has_enough_left, is_listed, stands_in_for }
 import ./service { Address, Service, ServiceId, Time }
 
 pub data ServiceSetup { kind: Text, name: Text, lifetime: Duration }
@@ -114,7 +114,7 @@ pub fn Device.wake(edit self, now: Time) -> List<Act> {
   }
 
   if @responder.next_due() is some(due) and due <= now {
-    reply = @responder.reply(@answers(now))
+    reply = @reply(now)
     if not reply.records.is_empty() { acts.push(:send(:reply(reply.records))) }
     note_withheld(:other_reply, reply.shared_count, edit acts)
   }
@@ -122,8 +122,41 @@ pub fn Device.wake(edit self, now: Time) -> List<Act> {
   acts
 }
 
+fn Device.reply(edit self, now: Time) -> Reply {
+  // Every answer that's owed is given, with its full lifetime, if its name is still in use.
+  claim every offer in @offers {
+    if @is_on and offer.is_in_use() and (old @responder.owed).has(offer.service) {
+      result.records.has(Record { service: offer.service, left: offer.service.lifetime })
+    }
+  }
+
+  @responder.reply(@answers(now))
+}
+
+spec fn has_stand_in(packet: Packet, service: Service) -> Bool {
+  match packet {
+    :announcement(announced) => stands_in_for(Record.fresh(announced), service)
+    :reply(records) => any record in records { stands_in_for(record, service) }
+    :probe(_) | :goodbye(_) | :query(_) => false
+  }
+}
+
 pub fn Device.hear(edit self, sender: Address, packet: Packet, now: Time) -> List<Act> {
   require @is_on
+
+  // A query leaves an answer owed for each name in use, unless the asker's copy stands in for it.
+  claim if packet is :query(query) {
+    every offer in old @offers {
+      if offer.is_in_use() and offer.service.kind == query.kind {
+        @responder.owed.has(offer.service) or is_listed(query.known, offer.service)
+      }
+    }
+  }
+
+  // No packet cancels an answer that's owed, unless it has a record that stands in for it.
+  claim every service in old @responder.owed {
+    @responder.owed.has(service) or has_stand_in(packet, service)
+  }
 
   var acts = List<Act>()
   match packet {
@@ -170,6 +203,10 @@ fn Device.hear_goodbye(edit self, service: Service, now: Time) {
 }
 
 fn Device.hear_record(edit self, sender: Address, record: Record, now: Time, edit acts: List<Act>) {
+  claim every service in old @responder.owed {
+    @responder.owed.has(service) or stands_in_for(record, service)
+  }
+
   if sender == record.service.id.device {
     @hear_claim(record.service, now, edit acts)
   } else {

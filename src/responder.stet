@@ -4,11 +4,11 @@ import ./service { Service, ServiceId, Time }
 
 // The spec's rule: a record can stand in for an answer if it's about the very same claim, and has
 // at least half of its lifetime left when it arrives.
-spec fn stands_in_for(record: Record, service: Service) -> Bool {
+pub spec fn stands_in_for(record: Record, service: Service) -> Bool {
   record.service == service and 2 * (record.left - transit).micros() >= service.lifetime.micros()
 }
 
-spec fn is_listed(known: Map<ServiceId, Record>, service: Service) -> Bool {
+pub spec fn is_listed(known: Map<ServiceId, Record>, service: Service) -> Bool {
   known.get(service.id) is some(record) and stands_in_for(record, service)
 }
 
@@ -24,7 +24,7 @@ fn covers(record: Record, service: Service) -> Bool {
 }
 
 pub type Responder {
-  owed: List<Service>,  // a service is here once for each query that waits for it
+  pub readonly owed: List<Service>,  // a service is here once for each query that waits for it
   due: Time,
 }
 
