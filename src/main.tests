@@ -60,6 +60,34 @@ test "the summary lists what pickers show at the end, and clashes that nobody ha
   })
 }
 
+test "answers that a relay makes needless are counted as saved by another reply" with scenarios {
+  input = """
+    device tv on lounge
+      offers cast TV for 1m
+    device speaker on lounge
+      offers cast Speaker for 1m
+    device hub on lounge
+      relays
+    device phone on lounge unplugged
+      browses cast
+    at 5s plug phone
+    end 6s
+    """
+  with_tool(() => {
+    // Each service sends five packets to get its name, and then come one query and one reply.
+    expect run_command("-", input: input).stdout.ends_with("""
+      Traffic
+        packets sent           12
+        misses by a receiver    0
+        answers sent            2
+        answers saved           2
+          by the asker's copy   0
+          by another reply      2
+
+      """)
+  })
+}
+
 test "a seed repeats its run, and another seed gives another" with scenarios {
   with_tool(() => {
     report = run_command("lounge --packets --seed 7").stdout

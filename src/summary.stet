@@ -73,7 +73,7 @@ fn Summary.renaming_lines(self, simulation: Simulation) -> List<Text> {
     row
   })
 
-  table_lines(rows)
+  table_lines(rows, [:right])
 }
 
 fn clash_lines(simulation: Simulation) -> List<Text> {
@@ -84,17 +84,17 @@ fn clash_lines(simulation: Simulation) -> List<Text> {
 }
 
 fn Summary.traffic_lines(self) -> List<Text> {
-  saved = @saved_by_asker + @saved_by_reply
-  reasons = "{@saved_by_asker} by the asker's copy, {@saved_by_reply} by another reply"
-  table_lines([
-    ["{@packets_sent}", "packets sent"],
-    ["{@packets_missed}", "times that a device missed a packet"],
-    ["{@answers_sent}", "answers sent"],
-    ["{saved}", "answers saved: {reasons}"],
-  ])
+  rows: List<List<Text>> = [
+    ["packets sent", "{@packets_sent}"],
+    ["misses by a receiver", "{@packets_missed}"],
+    ["answers sent", "{@answers_sent}"],
+    ["answers saved", "{@saved_by_asker + @saved_by_reply}"],
+    ["  by the asker's copy", "{@saved_by_asker}"],
+    ["  by another reply", "{@saved_by_reply}"],
+  ]
+  table_lines(rows, [:left, :right])
 }
 
-// The first column holds numbers.
-fn table_lines(rows: [List<Text>]) -> List<Text> {
-  unicode.format_table(rows, [:right]).lines().map(line => "{line}")
+fn table_lines(rows: [List<Text>], alignments: [unicode.Align]) -> List<Text> {
+  unicode.format_table(rows, alignments).lines().map(line => "{line}")
 }

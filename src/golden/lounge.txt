@@ -26,7 +26,9 @@ Renamings
 Clashes not yet settled: none
 
 Traffic
-  24  packets sent
-   4  times that a device missed a packet
-   2  answers sent
-   7  answers saved: 7 by the asker's copy, 0 by another reply
+  packets sent           24
+  misses by a receiver    4
+  answers sent            2
+  answers saved           7
+    by the asker's copy   7
+    by another reply      0
