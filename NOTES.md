@@ -23,3 +23,34 @@
    each under a name of its own.
 6. A picker never asks more than once a second.
 7. The same scenario and seed always give the same report.
+
+## Other rules
+- A packet takes 5 ms. Its sender hears it too, and never misses it, so a device's picker lists its
+  own services.
+- A device waits up to 250 ms, probes three times 250 ms apart, and 250 ms later announces twice, a
+  second apart.
+- Names clash only within a kind, and whatever their case. Kinds, devices and networks are matched
+  exactly.
+- A loser takes "Name (2)", then "Name (3)". The number always goes after the whole chosen name, so
+  "TV (2019)" becomes "TV (2019) (2)".
+- A device keeps a new name through a loss of power, but its claim then starts afresh, so it loses to
+  anyone who took the name meanwhile.
+- Until a clash is settled, a picker shows both services, each with its device.
+- A picker first asks after 20 to 120 ms. The gaps then double from 1 s to 60 s. It also asks when a
+  service has about 20%, 15%, 10% and 5% of its lifetime left.
+- A lifetime under 5 s is refused, since a picker that asks once a second couldn't be sure to renew it.
+- An unplugged device stays in pickers until its lifetime runs out, and a relay may answer for it
+  until half is gone. A picker is empty while its own device is off.
+- A device replies within 20 to 120 ms, and a relay within 14 ms, so that one packet of the relay's
+  saves everyone else's.
+- A relay's copy with under half of its lifetime left isn't an answer: it's neither sent nor counted
+  as saved.
+- Nobody yields a name to a relayed claim. The device announces its own, so that a live rival responds.
+- An answer is one service for one query from one device, so relays add to the number saved.
+  Announcements aren't counted as answers, but one can save an answer as another reply does. An answer
+  that's dropped because its name or the power was lost is neither sent nor saved.
+- Steps at the same time happen in the order written, before that instant's packets. Plugging in a
+  device that's on, or turning off one that's off, is a mistake in the scenario. Joining networks
+  that are already joined does nothing.
+- Each `lose` line has its own chance to lose a packet. Its period includes the start but not the end,
+  and goes by when the packet arrives.

@@ -1,0 +1,12 @@
+# A second television arrives with the same name as the first, which is later unplugged.
+device tv on lounge
+  offers cast "Living Room" for 2m
+device new-tv on lounge unplugged
+  offers cast "Living Room" for 2m
+device phone on lounge
+  browses cast
+
+lose 10%
+at 10s plug new-tv
+at 30s unplug tv
+end 3m
