@@ -81,13 +81,14 @@ with `#`. Declare a device before you name it or its network. NOTES.md has the d
 
 ## What's proved and what's tested
 Proved, for every input:
-- When two services claim one name and each hears the other's claim, exactly one keeps it, however
-  far each has got with its probing. Passing the claims from packets to that rule is only tested.
+- When two services claim one name and each hears the other's claim, exactly one wins, however far
+  each has got with its probing. The winner is unchanged, and the loser goes back to probing. Passing
+  the claims from packets to that rule, and the loser's new name, are only tested.
 - A service sends three probes for a name before it first announces it, and starts again when it
   loses one. That a device answers only after that is tested.
-- A picker's contents never include a copy that has expired or was withdrawn, and a copy expires
-  when the lifetime in its packet runs out, counted from the sending. A relay's list of copies gives
-  just the lifetime that's left. That the timeline drops a service at that very moment is tested.
+- A picker's contents never include a copy that has expired, and a copy expires when the lifetime
+  in its packet runs out, counted from the sending. A relay's list of copies gives just the lifetime
+  that's left. Goodbyes, and that the timeline drops a service at that very moment, are only tested.
 - A device that hears a query for one of its services owes an answer, unless the asker's copy has at
   least half of its lifetime left. No packet cancels that, except one whose record of the service
   has at least half left. The device's next reply has every answer that it owes for a name that it

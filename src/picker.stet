@@ -1,7 +1,7 @@
 // A device picker: it lists the services of one kind, and decides when to ask for them.
 import random { Rng }
 import ./cache { Cache, Entry }
-import ./packet { Query, Record }
+import ./packet { Query, Record, transit }
 import ./service { Service, Time }
 
 // The time between queries doubles from the shortest to the longest. The longest is also how long a
@@ -31,10 +31,17 @@ pub fn Picker.open(kind: Str, now: Time, edit rng: Rng) -> Picker {
 }
 
 pub fn Picker.hear(edit self, record: Record, now: Time) {
+  claim @last_asked == old @last_asked
+  claim every id, entry in @cache.entries {
+    (old @cache.entries).get(id) == entry or entry.expires == now - transit + record.left
+  }
+
   if record.service.kind == @kind { @cache.hear(record, now) }
 }
 
 pub fn Picker.hear_goodbye(edit self, service: Service, now: Time) {
+  claim @last_asked == old @last_asked
+
   if service.kind == @kind { @cache.hear_goodbye(service, now) }
 }
 

@@ -1,5 +1,4 @@
 import random
-import ./packet { transit }
 import ./samples { cast }
 
 fn opened(seed: Int = 1) -> Picker {
