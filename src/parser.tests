@@ -53,28 +53,33 @@ fn mistake_in(line: Str) -> Text {
 }
 
 test mistake_in {
-  "hello"                          => "a line starts with device, offers, browses, relays, at, lose or end"
-  "device radio"                   => "expected: device NAME on NETWORK [unplugged]"
-  "device tv on loft"              => "tv is declared twice"
-  "offers cast Living Room for 1m" => `expected: offers KIND "NAME" for LIFETIME`
-  `offers cast "TV for 1m`         => "a quote isn't closed"
-  `offers cast " " for 1m`         => "a word is blank"
-  "offers cast T\u{1b}V for 1m"    => "a word has a control character in it"
-  "offers cast TV for 4999ms"      => "a lifetime is 5s or more"
-  "offers cast TV for 5s"          => "nothing"
-  "offers cast TV for 120"         => "120 isn't a time, such as 1.5s or 2m30s"
-  "browses cast"                   => "tv already browses cast"
-  "relays cast"                    => "expected nothing after relays"
-  "at 1s unplug radio"             => "no device above is named radio"
-  "at 1s join lounge loft"         => "no device above is on a network named loft"
-  "at 1s plug tv"                  => "tv is already on by then"
-  "at 1m unplug tv"                => "this isn't before the end"
-  "at -1s unplug tv"               => "a time is a whole number of milliseconds, and isn't negative"
-  "at 1.5ms unplug tv"             => "a time is a whole number of milliseconds, and isn't negative"
-  "lose 101%"                      => "a loss is a whole number from 0% to 100%"
-  "lose 5% to"                     => "expected: lose N% [from DEVICE] [to DEVICE] [between TIME and TIME]"
-  "lose 5% between 2s and 2s"      => "the period has to end after it starts"
-  "end 2m"                         => "the end is given twice"
+  "hello"                              => "a line starts with device, offers, browses, relays, at, lose or end"
+  "device radio"                       => "expected: device NAME on NETWORK [unplugged]"
+  "device tv on loft"                  => "tv is declared twice"
+  "offers cast Living Room for 1m"     => `expected: offers KIND "NAME" for LIFETIME`
+  `offers cast "TV for 1m`             => "a quote isn't closed"
+  `offers cast " " for 1m`             => "a word is blank"
+  "offers cast T\u{1b}V for 1m"        => "a word has a control character in it"
+  "offers cast TV for 4999ms"          => "a lifetime is 5s or more"
+  "offers cast TV for 5s"              => "nothing"
+  "offers cast TV for 120"             => "120 isn't a time, such as 1.5s or 2m30s"
+  "browses cast"                       => "tv already browses cast"
+  "relays cast"                        => "expected nothing after relays"
+  "at 1s unplug radio"                 => "no device above is named radio"
+  "at 1s join lounge loft"             => "no device above is on a network named loft"
+  "at 1s plug tv"                      => "tv is already on by then"
+  "at 1m unplug tv"                    => "this isn't before the end"
+  "at -1s unplug tv"                   => "a time is a whole number of milliseconds, and isn't negative"
+  "at 1.5ms unplug tv"                 => "a time is a whole number of milliseconds, and isn't negative"
+  "lose 101%"                          => "a loss is a whole number from 0% to 100%"
+  "lose 5% to"                         => "expected: lose N% [from DEVICE] [to DEVICE] [between TIME and TIME]"
+  "lose 5% between 2s and 2s"          => "the period has to end after it starts"
+  "lose 5"                             => "expected: lose N% [from DEVICE] [to DEVICE] [between TIME and TIME]"
+  "browses"                            => "expected: browses KIND"
+  "at 1s"                              => "expected: at TIME plug|unplug|shutdown DEVICE, or at TIME join NETWORK NETWORK"
+  "at 9s unplug tv\nat 8s shutdown tv" => "tv is already off by then"
+  "end"                                => "expected: end TIME"
+  "end 2m"                             => "the end is given twice"
 }
 
 test "a service needs a device, and a scenario needs an end" {
