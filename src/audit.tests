@@ -1,50 +1,14 @@
 // Runs random homes, and holds every event against the rules in NOTES.md. The auditor is written
 // from those rules: it sees only the events, and calls none of the devices' code.
-import random { Rng }
 import ./device { Act }
+import ./homes
 import ./network { Delivery }
 import ./packet { Packet, Record }
 import ./parser { parse }
 import ./scenario { Action, Scenario }
 import ./service { Address, Service, Time }
 import ./simulation { Instant, Simulation }
-
-fn pick(edit rng: Rng, choices: [Str]) -> Text { choices[rng.below(choices.size)] }
-
-// Few names, so that they clash. All trouble ends by 40s, and the rest is time to recover.
-fn random_home(seed: Int) -> Scenario {
-  var rng = random.new(seed), text = "end 150s\n"
-  device_count = rng.between(3, 6)
-  for device in 0..device_count {
-    text.add("device d{device} on n{device % 3}\n")
-    for _ in 0..rng.below(3) {
-      kind = pick(edit rng, ["cast", "cast", "audio"])
-      name = pick(edit rng, ["TV", "tv", "TV (2)"])
-      text.add("offers {kind} '{name}' for {pick(edit rng, ["5s", "12s", "30s"])}\n")
-    }
-
-    for line in ["browses cast\n", "browses audio\n", "relays\n"] {
-      if rng.chance(0.4) { text.add(line) }
-    }
-
-    var at = 0
-    for _ in 0..rng.below(3) {
-      at += rng.below(10_000)
-      text.add("at {at}ms {pick(edit rng, ["unplug", "shutdown"])} d{device}\n")
-      if rng.chance(0.2) { break }
-      at += if rng.chance(0.3) { rng.below(5) } else { rng.below(10_000) }
-      text.add("at {at}ms plug d{device}\n")
-    }
-  }
-
-  for pair in ["n0 n1", "n1 n2"] {
-    text.add("at {if rng.chance(0.4) { 0 } else { rng.below(40_000) }}ms join {pair}\n")
-  }
-
-  text.add("lose {pick(edit rng, ["0", "20", "60"])}% between 0s and 40s\n")
-  text.add("lose 100% from d0 to d1 between 0s and {rng.between(1, 40)}s\n")
-  parse(text)
-}
+import ./wiring { Wiring }
 
 // What the auditor knows of one device, since it was last plugged in.
 data Watched {
@@ -58,6 +22,7 @@ data Watched {
 
 type Auditor {
   scenario: Scenario,
+  wiring: Wiring,
   devices: List<Watched>,
   promised: Map<Service, Time> = Map(),  // until when each service's own device has vouched for it
   claims_heard: List<(Address, Service)> = [],  // in this instant, and from their own devices
@@ -109,6 +74,7 @@ fn Auditor.check_pickers(self, now: Time) {
 fn Auditor.watch(edit self, instant: Instant) {
   // Nothing was due since the last instant, so this finds anything that was left too long.
   expect instant.now > @now or @now == 0s
+  @wiring.check_done_by(instant.now - 1us)
   @check_pickers(instant.now - 1us)
   for device in @devices {
     expect device.owed.all(((_, asked)) => instant.now <= asked + 120ms)
@@ -119,7 +85,10 @@ fn Auditor.watch(edit self, instant: Instant) {
   for event in instant.events {
     match event {
       :step(action) => @watch_step(action)
-      :arrival(delivery) => for receiver in delivery.heard_by { @watch_arrival(receiver, delivery) }
+      :arrival(delivery) => {
+        @wiring.watch_arrival(delivery, @now)
+        for receiver in delivery.heard_by { @watch_arrival(receiver, delivery) }
+      }
       :act(address, act) => @watch_act(address, act)
       :picker(change) => {
         rows = change.after.map(entry => row(entry.service))
@@ -140,6 +109,7 @@ fn Auditor.watch(edit self, instant: Instant) {
 }
 
 fn Auditor.watch_step(edit self, action: Action) {
+  @wiring.watch_step(action, @now)
   if action is :unplug(address) | :shut_down(address) {
     @devices[address] = Watched { shown: @devices[address].shown }
   }
@@ -203,6 +173,7 @@ fn Auditor.watch_act(edit self, address: Address, act: Act) {
 }
 
 fn Auditor.watch_send(edit self, address: Address, packet: Packet) {
+  @wiring.watch_send(address, packet, @now)
   edit device = @devices[address]
   if packet is :probe(service) { device.probes.push(service) }
   if packet is :query(query) {
@@ -229,19 +200,20 @@ fn Auditor.watch_send(edit self, address: Address, packet: Packet) {
   }
 }
 
-// By now all the networks are joined, and nothing has been lost for a long time.
-fn Auditor.check_recovery(self) {
-  var is_on = @scenario.members.map(member => member.starts_on)
-  for step in @scenario.steps {
-    if step.action is :plug_in(address) { is_on[address] = true }
-    if step.action is :unplug(address) | :shut_down(address) { is_on[address] = false }
-  }
+// The services that a device could hear from now.
+fn Auditor.services_near(self, address: Address) -> List<Service> {
+  @devices
+    .flat_map(device => device.in_use)
+    .filter(service => @wiring.reaches(address, service.id.device))
+}
 
+// By now nothing has been lost for a long time.
+fn Auditor.check_recovery(self) {
   for address, member in @scenario.members {
-    if not is_on[address] { continue }
+    if not @wiring.is_on[address] { continue }
     expect @devices[address].in_use.size == member.setup.services.size
     for kind in member.setup.picker_kinds {
-      services = @devices.flat_map(device => device.in_use.filter(service => service.kind == kind))
+      services = @services_near(address).filter(service => service.kind == kind)
       expect (@devices[address].shown.get(kind) else Set<Text>())
         == Set.of(services.map(service => row(service)))
       expect Set.of(services.map(service => service.name.text.lower_ascii())).size == services.size
@@ -249,11 +221,27 @@ fn Auditor.check_recovery(self) {
   }
 }
 
-fn audit(seed: Int) {
-  scenario = random_home(seed)
+// The report lists each clash on a network once, and none between networks that are apart.
+fn Auditor.check_open_clashes(self, listed: [(Service, Service)]) {
+  var clashes = Set<(Service, Service)>()
+  for address, device in @devices {
+    for own in device.in_use {
+      for rival in @services_near(address) {
+        if is_older_rival(rival, own) { clashes.add((rival, own)) }
+      }
+    }
+  }
+
+  expect listed.size == clashes.size
+  expect clashes.all(((older, newer)) => listed.has((older, newer)) or listed.has((newer, older)))
+}
+
+fn audit(home: Str, seed: Int) {
+  scenario = parse(home)
   var simulation = Simulation(scenario, seed)
   var auditor = Auditor {
     scenario,
+    wiring: Wiring(scenario),
     devices: scenario.members.map(_ => Watched {}),
     unexplained_savings: scenario.members.map(_ => 0),
   }
@@ -261,13 +249,18 @@ fn audit(seed: Int) {
   while simulation.advance() is some(instant) { auditor.watch(instant) }
   auditor.watch(Instant { now: scenario.end - 1us, events: [] })
   auditor.check_recovery()
+  auditor.check_open_clashes(simulation.open_clashes())
 }
 
 test "every event in a random home keeps the rules, and the home recovers" (seed: Int) {
   set_time_limit(120s)
-  audit(seed)
+  audit(homes.random_home(seed), seed)
 }
 
-test "a home where a device hears its own defense just after it has lost the name" { audit(640) }
+test "a home where a device hears its own defense just after it has lost the name" {
+  audit(homes.late_defense, 640)
+}
 
-test "a home where one reply both takes a name and relays the answer for it" { audit(-32377) }
+test "a home where one reply both takes a name and relays the answer for it" {
+  audit(homes.claim_and_relayed_answer, -32377)
+}

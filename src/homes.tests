@@ -1,0 +1,93 @@
+// Scenarios for audit.tests: random homes, and the ones in which the audit has found something.
+import random { Rng }
+
+fn pick(edit rng: Rng, choices: [Str]) -> Text { choices[rng.below(choices.size)] }
+
+// Few names, so that they clash. All trouble ends by 40s, and the rest is time to recover.
+pub fn random_home(seed: Int) -> Text {
+  var rng = random.new(seed), text = "end 150s\n"
+  device_count = rng.between(3, 6)
+  for device in 0..device_count {
+    text.add("device d{device} on n{device % 3}\n")
+    for _ in 0..rng.below(3) {
+      kind = pick(edit rng, ["cast", "cast", "audio"])
+      name = pick(edit rng, ["TV", "tv", "TV (2)"])
+      text.add("offers {kind} '{name}' for {pick(edit rng, ["5s", "12s", "30s"])}\n")
+    }
+
+    for line in ["browses cast\n", "browses audio\n", "relays\n"] {
+      if rng.chance(0.4) { text.add(line) }
+    }
+
+    var at = 0
+    for _ in 0..rng.below(3) {
+      at += rng.below(10_000)
+      text.add("at {at}ms {pick(edit rng, ["unplug", "shutdown"])} d{device}\n")
+      if rng.chance(0.2) { break }
+      at += if rng.chance(0.3) { rng.below(5) } else { rng.below(10_000) }
+      text.add("at {at}ms plug d{device}\n")
+    }
+  }
+
+  // About a third of the homes end with networks that are still apart.
+  for pair in ["n0 n1", "n1 n2", "n2 n0"] {
+    if rng.chance(0.4) { continue }
+    text.add("at {if rng.chance(0.4) { 0 } else { rng.below(40_000) }}ms join {pair}\n")
+  }
+
+  text.add("lose {pick(edit rng, ["0", "20", "60"])}% between 0s and 40s\n")
+  text.add("lose 100% from d0 to d1 between 0s and {rng.between(1, 40)}s\n")
+  text
+}
+
+pub const late_defense = """
+  device d0 on n0
+    offers cast tv for 5s
+    offers cast "TV (2)" for 5s
+    browses audio
+  device d1 on n1
+    offers audio "TV (2)" for 30s
+    offers cast TV for 30s
+    browses cast
+  device d2 on n2
+    offers cast "TV (2)" for 12s
+  device d3 on n0
+    browses cast
+    browses audio
+    relays
+  at 3924ms unplug d3
+  at 3925ms plug d3
+  at 9289ms shutdown d2
+  at 9935ms plug d2
+  at 19109ms join n1 n2
+  at 22558ms join n0 n1
+  lose 60% between 0s and 40s
+  lose 100% from d0 to d1 between 0s and 23s
+  end 150s
+  """
+
+pub const claim_and_relayed_answer = """
+  device d0 on n0
+    offers cast TV for 12s
+    offers cast "TV (2)" for 5s
+    browses cast
+    relays
+  device d1 on n1
+    browses cast
+    browses audio
+  device d2 on n2
+    offers cast TV for 30s
+    offers cast tv for 12s
+  device d3 on n0
+    offers audio "TV (2)" for 5s
+    browses cast
+  at 1110ms unplug d2
+  at 9709ms shutdown d3
+  at 10488ms plug d2
+  at 16228ms plug d3
+  at 19291ms join n0 n1
+  at 38638ms join n1 n2
+  lose 60% between 0s and 40s
+  lose 100% from d0 to d1 between 0s and 1s
+  end 150s
+  """
