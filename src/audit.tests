@@ -1,20 +1,22 @@
 // Runs random homes, and holds every event against the rules in NOTES.md. The auditor is written
 // from those rules: it sees only the events, and calls none of the devices' code.
-import ./device { Act }
+import ./device { Act, Reason }
 import ./homes
 import ./network { Delivery }
-import ./packet { Packet, Record }
+import ./packet { Packet, Query, Record }
 import ./parser { parse }
 import ./scenario { Action, Scenario }
 import ./service { Address, Service, Time }
 import ./simulation { Instant, Simulation }
+import ./summary { Summary }
 import ./wiring { Wiring }
 
 // What the auditor knows of one device, since it was last plugged in.
 data Watched {
-  news: Map<Service, List<Time?>> = Map(),  // when each copy heard expires, or none for a goodbye
-  shown: Map<Text, Set<Text>> = Map(),      // by kind
-  last_asked: Map<Text, Time> = Map(),      // by kind
+  expiries: Map<Service, Time> = Map(),  // the latest of all the copies heard
+  goodbyes: Set<Service> = Set(),
+  shown: Map<Text, Set<Text>> = Map(),  // by kind
+  last_asked: Map<Text, Time> = Map(),  // by kind
   probes: List<Service> = [],
   in_use: List<Service> = [],
   owed: List<(Service, Time)> = [],  // each with when it was asked for
@@ -26,7 +28,10 @@ type Auditor {
   devices: List<Watched>,
   promised: Map<Service, Time> = Map(),  // until when each service's own device has vouched for it
   claims_heard: List<(Address, Service)> = [],  // in this instant, and from their own devices
-  unexplained_savings: List<Int>,  // for each device
+  // This instant's saved answers: those that the rules call for, and those that devices reported.
+  savings: Map<(Address, Reason), Int> = Map(),
+  reported_savings: Map<(Address, Reason), Int> = Map(),
+  totals: Summary = Summary {},  // what the report should add up to
   now: Time = 0s,
 }
 
@@ -49,15 +54,54 @@ fn records_in(packet: Packet) -> List<Record> {
   }
 }
 
-// A picker shows each service under the latest name heard, until a goodbye or its last copy
-// expires.
-fn Watched.should_show(self, kind: Str, now: Time) -> List<Service> {
-  @news.keys().filter(service => {
-    service.kind == kind
-      and not @news.any((other, _) => other.id == service.id and other.since > service.since)
-      and not @news[service].has(none)
-      and @news[service].any(expiry => expiry is some(time) and now < time)
+// A device believes in each service under the latest name heard, until a goodbye or its last copy
+// expires. Returns those, with the lifetime that's left.
+fn Watched.copies(self, now: Time) -> List<Record> {
+  heard_of = @expiries.keys() + @goodbyes.keys()
+  @expiries.filter_map((service, expires) => {
+    is_replaced = heard_of.any(other => other.id == service.id and other.since > service.since)
+    if is_replaced or @goodbyes.has(service) or expires <= now { return none }
+    Record { service, left: expires - now }
   })
+}
+
+fn Watched.should_show(self, kind: Str, now: Time) -> List<Service> {
+  @copies(now).map(record => record.service).filter(service => service.kind == kind)
+}
+
+// What a device can answer with: its own names, and a relay's copies that have half left.
+fn Auditor.answers(self, address: Address, now: Time) -> List<Record> {
+  device = @devices[address]
+  own = device.in_use.map(service => Record { service, left: service.lifetime })
+  if not @scenario.members[address].setup.is_relay { return own }
+  own + device.copies(now).filter(held => held.service.id.device != address and is_half_fresh(held))
+}
+
+// Forgets the debts that the device can no longer pay, which are neither sent nor saved.
+fn Auditor.drop_lapsed_debts(edit self, address: Address, now: Time) {
+  if @devices[address].owed.is_empty() { return }
+  answers = @answers(address, now)
+  @devices[address].owed.retain(debt => answers.any(answer => answer.service == debt.0))
+}
+
+fn Auditor.check_debts(self, now: Time) {
+  for address, device in @devices {
+    longest_wait = if @scenario.members[address].setup.is_relay { 14ms } else { 120ms }
+    for (service, asked) in device.owed {
+      deadline = asked + longest_wait
+      if now <= deadline { continue }
+      expect not @answers(address, deadline).any(answer => answer.service == service)
+    }
+  }
+}
+
+fn Auditor.save(edit self, address: Address, reason: Reason, count: Int) {
+  if count == 0 { return }
+  @savings.get_or_insert((address, reason), 0) += count
+  match reason {
+    :asker_knows => @totals.saved_by_asker += count
+    :other_reply => @totals.saved_by_reply += count
+  }
 }
 
 fn Auditor.check_pickers(self, now: Time) {
@@ -76,17 +120,19 @@ fn Auditor.watch(edit self, instant: Instant) {
   expect instant.now > @now or @now == 0s
   @wiring.check_done_by(instant.now - 1us)
   @check_pickers(instant.now - 1us)
-  for device in @devices {
-    expect device.owed.all(((_, asked)) => instant.now <= asked + 120ms)
-  }
+  @check_debts(instant.now)
 
   @now = instant.now
   @claims_heard.clear()
+  @savings.clear()
+  @reported_savings.clear()
+  for address in 0..@devices.size { @drop_lapsed_debts(address, @now) }
   for event in instant.events {
     match event {
       :step(action) => @watch_step(action)
       :arrival(delivery) => {
         @wiring.watch_arrival(delivery, @now)
+        @totals.packets_missed += delivery.missed_by.size
         for receiver in delivery.heard_by { @watch_arrival(receiver, delivery) }
       }
       :act(address, act) => @watch_act(address, act)
@@ -102,10 +148,7 @@ fn Auditor.watch(edit self, instant: Instant) {
     expect not @devices[address].in_use.any(own => is_older_rival(rival, own))
   }
 
-  // A relay also counts the answers that it could have given for others.
-  for address, count in @unexplained_savings {
-    expect count == 0 or (count > 0 and @scenario.members[address].setup.is_relay)
-  }
+  expect @reported_savings == @savings
 }
 
 fn Auditor.watch_step(edit self, action: Action) {
@@ -116,31 +159,39 @@ fn Auditor.watch_step(edit self, action: Action) {
 }
 
 fn Auditor.watch_arrival(edit self, receiver: Address, delivery: Delivery) {
-  edit device = @devices[receiver]
   match delivery.packet {
     :probe(service) => @claims_heard.push((receiver, service))
-    :goodbye(service) => device.news.get_or_insert(service, []).push(none)
-    :query(query) => for service in device.in_use.filter(service => service.kind == query.kind) {
-      if query.known.any((_, record) => record.service == service and is_half_fresh(record)) {
-        @unexplained_savings[receiver] -= 1
+    :goodbye(service) => @devices[receiver].goodbyes.add(service)
+    :query(query) => for answer in @answers(receiver, @now) {
+      if answer.service.kind != query.kind { continue }
+      if query.known.any((_, held) => held.service == answer.service and is_half_fresh(held)) {
+        @save(receiver, :asker_knows, 1)
       } else {
-        device.owed.push((service, @now))
+        @devices[receiver].owed.push((answer.service, @now))
       }
     }
     :announcement(_) | :reply(_) => for record in records_in(delivery.packet) {
-      if record.service.id.device == delivery.sender {
-        @claims_heard.push((receiver, record.service))
-
-        // The name is lost here, so a later record of the same packet has no answer to save.
-        device.owed.retain(debt => not is_older_rival(record.service, debt.0))
-      }
-
-      device.news.get_or_insert(record.service, []).push(@now - 5ms + record.left)
-      if is_half_fresh(record) {
-        @unexplained_savings[receiver] -= device.settle(record.service)
-      }
+      @watch_record(receiver, delivery.sender, record)
     }
   }
+
+  @drop_lapsed_debts(receiver, @now)
+}
+
+fn Auditor.watch_record(edit self, receiver: Address, sender: Address, record: Record) {
+  edit device = @devices[receiver]
+  if record.service.id.device == sender {
+    @claims_heard.push((receiver, record.service))
+
+    // The name is lost here, so a later record of the same packet has no answer to save.
+    device.owed.retain(debt => {
+      debt.0.id.device != receiver or not is_older_rival(record.service, debt.0)
+    })
+  }
+
+  edit expires = device.expiries.get_or_insert(record.service, 0s)
+  expires = max(expires, @now - 5ms + record.left)
+  if is_half_fresh(record) { @save(receiver, :other_reply, device.settle(record.service)) }
 }
 
 // Returns how many askers were waiting for the service.
@@ -167,37 +218,48 @@ fn Auditor.watch_act(edit self, address: Address, act: Act) {
       expect renaming.new_name != renaming.given_up.name.text
       @devices[address].in_use.retain(service => service != renaming.given_up)
       _ = @devices[address].settle(renaming.given_up)
+      @totals.renamings.push((@now, renaming))
     }
-    :withhold(_, count) => @unexplained_savings[address] += count
+    :withhold(reason, count) => @reported_savings.get_or_insert((address, reason), 0) += count
   }
 }
 
 fn Auditor.watch_send(edit self, address: Address, packet: Packet) {
   @wiring.watch_send(address, packet, @now)
-  edit device = @devices[address]
-  if packet is :probe(service) { device.probes.push(service) }
-  if packet is :query(query) {
-    if device.last_asked.get(query.kind) is some(asked) { expect @now - asked >= 1s }
-    device.last_asked[query.kind] = @now
-    expect Set.of(query.known.keys())
-      == Set.of(device.should_show(query.kind, @now).map(service => service.id))
-  }
-
+  @totals.packets_sent += 1
   for record in records_in(packet) {
-    service = record.service
-    if service.id.device != address {
-      expect @now + record.left <= @promised[service]
-      continue
-    }
-
-    expect device.in_use.has(service) and record.left == service.lifetime
-    @promised[service] = @now + service.lifetime
-    if packet is :reply(_) {
-      asker_count = device.settle(service)
-      expect asker_count > 0
-      @unexplained_savings[address] -= asker_count - 1
-    }
+    expect @answers(address, @now).has(record)
+    if record.service.id.device == address { @promised[record.service] = @now + record.left }
+    expect @now + record.left <= @promised[record.service]
   }
+
+  match packet {
+    :probe(service) => @devices[address].probes.push(service)
+    :query(query) => @watch_query(address, query)
+    :reply(records) => @watch_reply(address, records)
+    :announcement(_) | :goodbye(_) => {}
+  }
+}
+
+fn Auditor.watch_query(edit self, address: Address, query: Query) {
+  edit device = @devices[address]
+  if device.last_asked.get(query.kind) is some(asked) { expect @now - asked >= 1s }
+  device.last_asked[query.kind] = @now
+  known = device.copies(@now).filter(record => record.service.kind == query.kind)
+  expect query.known == Map.of(known, record => (record.service.id, record))
+}
+
+// A reply has all that's owed, and nothing else. Each asker after the first is an answer saved.
+fn Auditor.watch_reply(edit self, address: Address, records: [Record]) {
+  expect not records.is_empty()
+  for record in records {
+    asker_count = @devices[address].settle(record.service)
+    expect asker_count > 0
+    @save(address, :other_reply, asker_count - 1)
+    @totals.answers_sent += 1
+  }
+
+  expect @devices[address].owed.is_empty()
 }
 
 // The services that a device could hear from now.
@@ -238,18 +300,22 @@ fn Auditor.check_open_clashes(self, listed: [(Service, Service)]) {
 
 fn audit(home: Str, seed: Int) {
   scenario = parse(home)
-  var simulation = Simulation(scenario, seed)
+  var simulation = Simulation(scenario, seed), summary = Summary {}
   var auditor = Auditor {
     scenario,
     wiring: Wiring(scenario),
     devices: scenario.members.map(_ => Watched {}),
-    unexplained_savings: scenario.members.map(_ => 0),
   }
 
-  while simulation.advance() is some(instant) { auditor.watch(instant) }
+  while simulation.advance() is some(instant) {
+    auditor.watch(instant)
+    summary.add(instant)
+  }
+
   auditor.watch(Instant { now: scenario.end - 1us, events: [] })
   auditor.check_recovery()
   auditor.check_open_clashes(simulation.open_clashes())
+  expect summary == auditor.totals
 }
 
 test "every event in a random home keeps the rules, and the home recovers" (seed: Int) {
@@ -263,4 +329,8 @@ test "a home where a device hears its own defense just after it has lost the nam
 
 test "a home where one reply both takes a name and relays the answer for it" {
   audit(homes.claim_and_relayed_answer, -32377)
+}
+
+test "a home where a relay's copy grows too old just before another reply renews it" {
+  audit(homes.copy_lapses_in_a_relay, 3569287181)
 }

@@ -213,20 +213,23 @@ fn Device.hear_record(edit self, sender: Address, record: Record, now: Time, edi
     @hear_relayed_claim(record.service, edit acts)
   }
 
+  // An answer that couldn't have been sent isn't saved. Ask before this record renews the copy.
+  dropped_count = @responder.overhear(record)
+  if dropped_count > 0 and @can_answer_for(record.service, now) {
+    note_withheld(:other_reply, dropped_count, edit acts)
+  }
+
   if @relays_for(record.service) { @overheard.hear(record, now) }
   for edit picker in @pickers { picker.hear(record, now) }
-
-  // An answer whose name has been given up wasn't going to be sent, so it isn't saved.
-  if @knows_of(record.service, now) {
-    note_withheld(:other_reply, @responder.overhear(record), edit acts)
-  }
 }
 
-fn Device.knows_of(self, service: Service, now: Time) -> Bool {
+// Since the query, the name may have been given up, or a relay's copy may have grown too old.
+fn Device.can_answer_for(self, service: Service, now: Time) -> Bool {
   if @offers.any(offer => offer.service == service) { return true }
   @overheard.entries.get(service.id) is some(entry)
     and entry.service == service
     and entry.is_live(now)
+    and has_enough_left(Record { service, left: entry.expires - now })
 }
 
 fn Device.hear_query(edit self, query: Query, now: Time, edit acts: List<Act>) {

@@ -122,6 +122,18 @@ test "a relay doesn't answer for a service that has said goodbye" {
   expect relay.run(11s, 12s).is_empty()
 }
 
+test "a relay's answer isn't counted as saved if its copy grew too old while it waited" {
+  var relay = plugged_in(Setup { is_relay: true })
+  _ = relay.hear(0, :announcement(cast(0)), 10005ms)
+  _ = relay.hear(2, query("cast"), 59995ms)
+  expect relay.next_due(59995ms) is not none
+
+  var sooner = copy relay
+  expect sooner.hear(0, :announcement(cast(0)), 59995ms) == [:withhold(:other_reply, 1)]
+  expect relay.hear(0, :announcement(cast(0)), 59996ms).is_empty()
+  expect relay.next_due(59996ms) is none
+}
+
 test "a relay's reply saves an answer only if it has enough lifetime left" {
   var device = established(television)
   service = device.offers[0].service

@@ -91,3 +91,36 @@ pub const claim_and_relayed_answer = """
   lose 100% from d0 to d1 between 0s and 1s
   end 150s
   """
+
+pub const copy_lapses_in_a_relay = """
+  device d0 on n0
+    offers cast "TV (2)" for 12s
+    offers cast TV for 30s
+    relays
+  device d1 on n1
+    offers cast tv for 30s
+    offers cast "TV (2)" for 30s
+    browses cast
+    browses audio
+    relays
+  at 9827ms shutdown d1
+  at 9828ms plug d1
+  at 18779ms shutdown d1
+  at 18781ms plug d1
+  device d2 on n2
+    offers audio TV for 5s
+    offers audio TV for 30s
+    browses cast
+  device d3 on n0
+    browses audio
+    relays
+  at 390ms unplug d3
+  at 8551ms plug d3
+  device d4 on n1
+    offers cast tv for 12s
+  at 0ms join n0 n1
+  at 4901ms join n1 n2
+  lose 0% between 0s and 40s
+  lose 100% from d0 to d1 between 0s and 17s
+  end 150s
+  """
