@@ -1,6 +1,11 @@
 # Notes
 
 ## Open questions
+- **Is half a lifetime too long for a clash to last?** A query doesn't settle a clash if it lists
+  both services with enough lifetime left, since both devices then withhold their answers. With a
+  lifetime of 75m, a picker can show two services named "TV" for up to about 38.5 minutes (rule 5).
+  A device could speak up when a query lists its rival, as it does for a relayed claim, which would
+  cut that to about a minute. That changes the protocol, so it's left for the owner.
 - **How much lifetime is "enough"?** The spec doesn't say. It's half of the service's full lifetime
   or more, as in Multicast DNS (RFC 6762, section 7.1).
 - **Who wins a name?** The spec only asks that both sides agree. The older claim wins, and then the
@@ -11,7 +16,8 @@
 - **Whose is "another reply"?** Both readings count: the device's own reply to somebody else, and a
   reply from a relay, which is a device that answers for others from what it has overheard.
 - **Do devices notice that networks were joined?** They don't. A clash is settled when one of the
-  two next speaks, which takes a picker's query. The report lists any clash that's still open.
+  two next speaks, which takes a query that it can't withhold its answer to. With no picker of that
+  kind on the network, that never happens. The report lists any clash that's still open.
 
 ## Rules that must always hold
 1. When two devices hear each other claim one name, both pick the same winner. One keeps the name,
@@ -20,7 +26,13 @@
 3. A device withholds an answer only if the asker's copy or another reply has enough lifetime left.
 4. A device probes for a name before it uses it.
 5. Once packets get through again, every picker comes to show just the services that it can reach,
-   each under a name of its own.
+   each under a name of its own. Counted from the last lost packet or step of the scenario:
+   - A service that has its name appears within 60.135 s.
+   - A clash is settled within half of the shorter of the two lifetimes, plus 60.135 s. The loser
+     then has to probe for a new name.
+   - A service whose device has gone leaves within its lifetime.
+   - All of that is over within the longest lifetime of the picker's kind or, if it's more, half of
+     that lifetime plus 61 s and a second for each service of the kind.
 6. A picker never asks more than once a second.
 7. The same scenario and seed always give the same report.
 

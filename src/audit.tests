@@ -26,12 +26,14 @@ type Auditor {
   scenario: Scenario,
   wiring: Wiring,
   devices: List<Watched>,
+  taken: Map<Service, Time> = Map(),  // when each name's probing ended
   promised: Map<Service, Time> = Map(),  // until when each service's own device has vouched for it
   claims_heard: List<(Address, Service)> = [],  // in this instant, and from their own devices
   // This instant's saved answers: those that the rules call for, and those that devices reported.
   savings: Map<(Address, Reason), Int> = Map(),
   reported_savings: Map<(Address, Reason), Int> = Map(),
   totals: Summary = Summary {},  // what the report should add up to
+  calm_since: Time = 0s,         // the last step or lost packet
   now: Time = 0s,
 }
 
@@ -121,6 +123,7 @@ fn Auditor.watch(edit self, instant: Instant) {
   @wiring.check_done_by(instant.now - 1us)
   @check_pickers(instant.now - 1us)
   @check_debts(instant.now)
+  @check_recovery(instant.now - 1us)
 
   @now = instant.now
   @claims_heard.clear()
@@ -133,6 +136,7 @@ fn Auditor.watch(edit self, instant: Instant) {
       :arrival(delivery) => {
         @wiring.watch_arrival(delivery, @now)
         @totals.packets_missed += delivery.missed_by.size
+        if not delivery.missed_by.is_empty() { @calm_since = @now }
         for receiver in delivery.heard_by { @watch_arrival(receiver, delivery) }
       }
       :act(address, act) => @watch_act(address, act)
@@ -153,6 +157,7 @@ fn Auditor.watch(edit self, instant: Instant) {
 
 fn Auditor.watch_step(edit self, action: Action) {
   @wiring.watch_step(action, @now)
+  @calm_since = @now
   if action is :unplug(address) | :shut_down(address) {
     @devices[address] = Watched { shown: @devices[address].shown }
   }
@@ -207,6 +212,7 @@ fn Auditor.watch_act(edit self, address: Address, act: Act) {
     :take_name(service) => {
       expect @devices[address].probes.count(probe => probe == service) == 3
       @devices[address].in_use.push(service)
+      @taken[service] = @now
     }
     :rename(renaming) => {
       expect @claims_heard.any(((hearer, rival)) => {
@@ -243,7 +249,7 @@ fn Auditor.watch_send(edit self, address: Address, packet: Packet) {
 
 fn Auditor.watch_query(edit self, address: Address, query: Query) {
   edit device = @devices[address]
-  if device.last_asked.get(query.kind) is some(asked) { expect @now - asked >= 1s }
+  if device.last_asked.get(query.kind) is some(asked) { expect 1s <= @now - asked <= 60s }
   device.last_asked[query.kind] = @now
   known = device.copies(@now).filter(record => record.service.kind == query.kind)
   expect query.known == Map.of(known, record => (record.service.id, record))
@@ -269,17 +275,61 @@ fn Auditor.services_near(self, address: Address) -> List<Service> {
     .filter(service => @wiring.reaches(address, service.id.device))
 }
 
-// By now nothing has been lost for a long time.
-fn Auditor.check_recovery(self) {
+// The longest gap between queries, the longest wait to reply, and the packets' time on the way.
+const time_to_ask = 60s + 120ms + 3 * 5ms
+
+// Holds each picker to the times that NOTES.md gives for rule 5.
+fn Auditor.check_recovery(self, now: Time) {
+  calm = now - @calm_since
+  for address, member in @scenario.members {
+    if not @wiring.is_on[address] { continue }
+    for kind in member.setup.picker_kinds {
+      shown = @devices[address].should_show(kind, now)
+      present = @services_near(address).filter(service => service.kind == kind)
+      for service in present {
+        expect shown.has(service) or calm < time_to_ask or now < @taken[service] + 5ms
+        for rival in present.filter(rival => is_older_rival(rival, service)) {
+          expect calm < min(service.lifetime, rival.lifetime) / 2 + time_to_ask
+        }
+      }
+
+      if calm >= @time_to_recover(kind) { @check_recovered(address, kind, shown, present) }
+    }
+  }
+}
+
+fn Auditor.time_to_recover(self, kind: Str) -> Duration {
+  offered = @scenario.members.flat_map(member => member.setup.services)
+  lifetimes = offered.filter_map(each => if each.kind == kind { each.lifetime } else { none })
+  longest = lifetimes.max() else 0s
+  max(longest, longest / 2 + 61s + lifetimes.size * 1s)
+}
+
+// The picker shows every service of the devices that it can reach, each under a name of its own.
+fn Auditor.check_recovered(
+  self,
+  address: Address,
+  kind: Str,
+  shown: [Service],
+  present: [Service],
+) {
+  var offered_count = 0
+  for other, member in @scenario.members {
+    if @wiring.is_on[other] and @wiring.reaches(address, other) {
+      offered_count += member.setup.services.count(service => service.kind == kind)
+    }
+  }
+
+  expect Set.of(shown) == Set.of(present)
+  expect Set.of(shown.map(service => service.name.text.lower_ascii())).size == offered_count
+}
+
+// Every home runs for long enough that its pickers have been held to all of rule 5.
+fn Auditor.check_end(self) {
   for address, member in @scenario.members {
     if not @wiring.is_on[address] { continue }
     expect @devices[address].in_use.size == member.setup.services.size
-    for kind in member.setup.picker_kinds {
-      services = @services_near(address).filter(service => service.kind == kind)
-      expect (@devices[address].shown.get(kind) else Set<Text>())
-        == Set.of(services.map(service => row(service)))
-      expect Set.of(services.map(service => service.name.text.lower_ascii())).size == services.size
-    }
+    expect member.setup.picker_kinds.all(kind => @now - @calm_since > @time_to_recover(kind))
   }
 }
 
@@ -313,15 +363,27 @@ fn audit(home: Str, seed: Int) {
   }
 
   auditor.watch(Instant { now: scenario.end - 1us, events: [] })
-  auditor.check_recovery()
+  auditor.check_end()
   auditor.check_open_clashes(simulation.open_clashes())
   expect summary == auditor.totals
 }
 
-test "every event in a random home keeps the rules, and the home recovers" (seed: Int) {
+test "every event in a random home keeps the rules, and it recovers in time" (seed: Int) {
   set_time_limit(120s)
-  audit(homes.random_home(seed), seed)
+  audit(homes.random_home(:quick, seed), seed)
 }
+
+test "so does a home with lifetimes of both seconds and minutes" (seed: Int) {
+  set_time_limit(120s)
+  audit(homes.random_home(:mixed, seed), seed)
+}
+
+test "so does a home with lifetimes of up to 75 minutes" (seed: Int) {
+  set_time_limit(120s)
+  audit(homes.random_home(:slow, seed), seed)
+}
+
+test "a home where a picker's copies hide a clash" { audit(homes.hidden_clash, 1) }
 
 test "a home where a device hears its own defense just after it has lost the name" {
   audit(homes.late_defense, 640)

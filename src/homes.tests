@@ -3,42 +3,80 @@ import random { Rng }
 
 fn pick(edit rng: Rng, choices: [Str]) -> Text { choices[rng.below(choices.size)] }
 
-// Few names, so that they clash. All trouble ends by 40s, and the rest is time to recover.
-pub fn random_home(seed: Int) -> Text {
-  var rng = random.new(seed), text = "end 150s\n"
+// `trouble_ms` is how long the losses, unpluggings and joins go on. The rest of the run is a little
+// more than the time that NOTES.md allows for recovery.
+pub table Pace | lifetimes: [Str; 3]  | trouble_ms: Int | end: Str {
+  quick        | ["5s", "12s", "30s"] | 40_000          | "150s"
+  mixed        | ["12s", "2m", "5m"]  | 200_000         | "9m"
+  slow         | ["3m", "20m", "75m"] | 1_200_000       | "97m"
+}
+
+// Few names, so that they clash.
+pub fn random_home(pace: Pace, seed: Int) -> Text {
+  var rng = random.new(seed), text = "end {pace.end}\n"
   device_count = rng.between(3, 6)
   for device in 0..device_count {
-    text.add("device d{device} on n{device % 3}\n")
+    is_late = rng.chance(0.2)
+    text.add("device d{device} on n{device % 3} {if is_late { "unplugged" } else { "" }}\n")
     for _ in 0..rng.below(3) {
       kind = pick(edit rng, ["cast", "cast", "audio"])
       name = pick(edit rng, ["TV", "tv", "TV (2)"])
-      text.add("offers {kind} '{name}' for {pick(edit rng, ["5s", "12s", "30s"])}\n")
+      text.add("offers {kind} '{name}' for {pick(edit rng, pace.lifetimes)}\n")
     }
 
     for line in ["browses cast\n", "browses audio\n", "relays\n"] {
       if rng.chance(0.4) { text.add(line) }
     }
 
-    var at = 0
-    for _ in 0..rng.below(3) {
-      at += rng.below(10_000)
-      text.add("at {at}ms {pick(edit rng, ["unplug", "shutdown"])} d{device}\n")
-      if rng.chance(0.2) { break }
-      at += if rng.chance(0.3) { rng.below(5) } else { rng.below(10_000) }
-      text.add("at {at}ms plug d{device}\n")
-    }
+    text.add(power_steps(device, is_late, pace, edit rng))
   }
 
   // About a third of the homes end with networks that are still apart.
   for pair in ["n0 n1", "n1 n2", "n2 n0"] {
     if rng.chance(0.4) { continue }
-    text.add("at {if rng.chance(0.4) { 0 } else { rng.below(40_000) }}ms join {pair}\n")
+    text.add("at {if rng.chance(0.4) { 0 } else { rng.below(pace.trouble_ms) }}ms join {pair}\n")
   }
 
-  text.add("lose {pick(edit rng, ["0", "20", "60"])}% between 0s and 40s\n")
-  text.add("lose 100% from d0 to d1 between 0s and {rng.between(1, 40)}s\n")
+  text.add("lose {pick(edit rng, ["0", "20", "60"])}% between 0s and {pace.trouble_ms}ms\n")
+  text.add("lose 100% from d0 to d1 between 0s and {rng.between(1, pace.trouble_ms)}ms\n")
   text
 }
+
+fn power_steps(device: Int, is_late: Bool, pace: Pace, edit rng: Rng) -> Text {
+  longest_gap_ms = pace.trouble_ms / 5
+  var text = "", at = 0
+  if is_late {
+    at = rng.below(longest_gap_ms)
+    text.add("at {at}ms plug d{device}\n")
+
+    // One device misses its probes, which makes a clash that the pickers' copies then hide.
+    deaf = rng.below(device + 1)
+    text.add("lose 100% from d{device} to d{deaf} between {at}ms and {at + 3000}ms\n")
+  }
+
+  for _ in 0..rng.below(3) {
+    at += rng.below(longest_gap_ms)
+    text.add("at {at}ms {pick(edit rng, ["unplug", "shutdown"])} d{device}\n")
+    if rng.chance(0.2) { break }
+    at += if rng.chance(0.3) { rng.below(5) } else { rng.below(longest_gap_ms) }
+    text.add("at {at}ms plug d{device}\n")
+  }
+
+  text
+}
+
+// The first television misses the second's probes and announcements, but the picker hears both.
+pub const hidden_clash = """
+  device first on lounge
+    offers cast TV for 75m
+  device second on lounge unplugged
+    offers cast TV for 75m
+  device phone on lounge
+    browses cast
+  at 130s plug second
+  lose 100% from second to first between 130s and 133s
+  end 80m
+  """
 
 pub const late_defense = """
   device d0 on n0

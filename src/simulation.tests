@@ -1,3 +1,4 @@
+import ./homes
 import ./parser { parse }
 
 // What a run came to, with each picker's contents as "name@address".
@@ -87,4 +88,32 @@ test "relays don't hide a clash after a join" (seed: Int) {
   loft = "device b on loft\noffers cast TV for 1h\ndevice r2 on loft\nrelays"
   outcome = outcome_of([lounge, loft, phone, "at 10s join lounge loft", "end 20s"], seed)
   expect outcome.renamings.size == 1 and outcome.open_clash_count == 0
+}
+
+// The next three tests come close to the times that NOTES.md gives for rule 5, and hold both sides.
+test "a clash lasts for half a lifetime and up to a minute more, if the picker knows both" (
+  seed: Int,
+) {
+  outcome = outcome_of([homes.hidden_clash], seed)
+  [_, (began, both), (settled, winner), (renamed, last)] =
+    outcome.pickers else panic("the picker changes four times")
+  expect both == ["TV@0", "TV@1"] and winner == ["TV@0"] and last == ["TV@0", "TV (2)@1"]
+  expect began <= 131005ms
+
+  // The picker's copy of the first television dates from its announcement, at 1.75s to 2s.
+  expect 1750ms + 75m / 2 < settled <= 2s + 75m / 2 + 60140ms
+  expect settled + 750ms - 5ms <= renamed <= settled + 1s
+}
+
+test "a service that's joined just after a query takes a minute to appear" (seed: Int) {
+  loft = "device tv on loft\noffers cast TV for 75m"
+  outcome = outcome_of([loft, phone, "at 63200ms join lounge loft", "end 5m"], seed)
+  expect outcome.pickers is [(at, ["TV@0"])] and 59s < at - 63200ms <= 60135ms
+}
+
+test "an unplugged service shares its name with its replacement for a whole lifetime" (seed: Int) {
+  devices = "device old on lounge\noffers cast TV for 75m\n"
+    + "device new on lounge unplugged\noffers cast TV for 75m"
+  outcome = outcome_of([devices, phone, "at 3s unplug old", "at 3s plug new", "end 2h"], seed)
+  expect outcome.pickers is [_, (_, ["TV@0", "TV@1"]), (at, ["TV@1"])] and 75m < at <= 2s + 75m
 }
