@@ -1,5 +1,7 @@
 // The rules that one device follows. It takes packets and the time, and returns what it does. It
 // knows nothing of the network, or of other devices apart from what their packets say.
+part device_terms
+
 import random { Rng }
 import ./cache { Cache }
 import ./offer { Offer }
@@ -133,16 +135,11 @@ fn Device.reply(edit self, now: Time) -> Reply {
   @responder.reply(@answers(now))
 }
 
-spec fn has_stand_in(packet: Packet, service: Service) -> Bool {
-  match packet {
-    :announcement(announced) => stands_in_for(Record.fresh(announced), service)
-    :reply(records) => any record in records { stands_in_for(record, service) }
-    :probe(_) | :goodbye(_) | :query(_) => false
-  }
-}
-
 pub fn Device.hear(edit self, sender: Address, packet: Packet, now: Time) -> List<Act> {
   require @is_on
+
+  // Every offer responds to its rivals, in whatever kind of packet they come.
+  claim all_respond(old @offers, @offers, result, sender, packet)
 
   // A query leaves an answer owed for each name in use, unless the asker's copy stands in for it.
   claim if packet is :query(query) {
@@ -162,7 +159,11 @@ pub fn Device.hear(edit self, sender: Address, packet: Packet, now: Time) -> Lis
   match packet {
     :probe(service) => @hear_claim(service, now, edit acts)
     :announcement(service) => @hear_record(sender, Record.fresh(service), now, edit acts)
-    :reply(records) => for record in records { @hear_record(sender, record, now, edit acts) }
+    :reply(records) => for at, record in records {
+      invariant all_respond(old @offers, @offers, acts, sender, :reply(records[..at]))
+
+      @hear_record(sender, record, now, edit acts)
+    }
     :goodbye(service) => @hear_goodbye(service, now)
     :query(query) => @hear_query(query, now, edit acts)
   }
@@ -171,6 +172,9 @@ pub fn Device.hear(edit self, sender: Address, packet: Packet, now: Time) -> Lis
 }
 
 fn Device.hear_claim(edit self, rival: Service, now: Time, edit acts: List<Act>) {
+  claim (old acts).is_prefix_of(acts)
+  claim all_respond(old @offers, @offers, acts, rival.id.device, :probe(rival))
+
   for edit offer in @offers {
     match offer.hear_claim(rival, now, edit @rng) {
       :no_clash => {}
@@ -188,6 +192,11 @@ fn Device.hear_claim(edit self, rival: Service, now: Time, edit acts: List<Act>)
 // A relayed claim may be from a device that has gone, so nobody yields to one. Speaking up settles
 // the clash if the rival is still there.
 fn Device.hear_relayed_claim(self, rival: Service, edit acts: List<Act>) {
+  claim (old acts).is_prefix_of(acts)
+  claim every offer in @offers {
+    if offer.is_in_use() and offer.service.clashes_with(rival) { announces(acts, offer.service) }
+  }
+
   for offer in @offers {
     if offer.is_in_use() and offer.service.clashes_with(rival) {
       acts.push(:send(:announcement(offer.service)))
@@ -203,6 +212,8 @@ fn Device.hear_goodbye(edit self, service: Service, now: Time) {
 }
 
 fn Device.hear_record(edit self, sender: Address, record: Record, now: Time, edit acts: List<Act>) {
+  claim (old acts).is_prefix_of(acts)
+  claim all_respond(old @offers, @offers, acts, sender, :reply([record]))
   claim every service in old @responder.owed {
     @responder.owed.has(service) or stands_in_for(record, service)
   }

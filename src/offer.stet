@@ -12,9 +12,30 @@ type PacketCount = Int where 0 <= it <= 5
 
 pub type Offer {
   pub readonly service: Service,
-  wanted: Text,           // the name that the user chose
-  attempt: Int = 1,       // the number after the name, which isn't shown while it's 1
-  sent: PacketCount = 0,  // how much of the schedule is done
+  pub readonly wanted: Text,           // the name that the user chose
+  pub readonly attempt: Int = 1,       // the number after the name, which isn't shown while it's 1
+  pub readonly sent: PacketCount = 0,  // how much of the schedule is done
+}
+  claim @attempt >= 1 and @service.name.text == numbered(@wanted, @attempt)
+
+spec fn numbered(wanted: [u8], attempt: Int) -> [u8] {
+  if attempt == 1 { wanted } else { wanted + " (" + signed_decimal(attempt) + ")" }
+}
+
+// The same service has moved on to a later number, and hasn't begun to probe for that name.
+pub spec fn Offer.has_given_way(self, before: Offer) -> Bool {
+  @service.id == before.service.id
+    and @service.kind == before.service.kind
+    and @service.lifetime == before.service.lifetime
+    and @wanted == before.wanted
+    and @attempt > before.attempt
+    and @sent == 0
+}
+
+// However often it loses, an offer never comes back to a name that it has given up.
+pub proof fn a_loser_has_a_new_name(before: Offer, after: Offer) {
+  require after.has_given_way(before)
+  claim after.service.name.text != before.service.name.text
 }
 
 // What an offer makes of another service's claim.
@@ -62,7 +83,14 @@ pub fn Offer.wake(edit self, now: Time) -> Packet? {
 // The loser starts to probe for "Name (2)", then "Name (3)", and so on.
 pub fn Offer.hear_claim(edit self, rival: Service, now: Time, edit rng: Rng) -> Verdict {
   claim (result is :no_clash) == not (old @service).clashes_with(rival)
-  claim if result is :lost(_) { @sent == 0 } else { self == old self }
+  claim (result is :lost(_)) == (old @service).loses_to(rival)
+  claim if result is :lost(loss) {
+    loss == Loss { given_up: old @service, was_in_use: (old self).is_in_use() }
+      and @has_given_way(old self)
+      and @attempt == old @attempt + 1
+  } else {
+    self == old self
+  }
 
   if not @service.clashes_with(rival) { return :no_clash }
   if @service.beats(rival) { return :won }
@@ -72,21 +100,4 @@ pub fn Offer.hear_claim(edit self, rival: Service, now: Time, edit rng: Rng) -> 
   @service.name = Name("{@wanted} ({@attempt})")
   @start(now, edit rng)
   :lost(loss)
-}
-
-// Whenever each of two rivals hears the other, and however far each has got with its probing, one
-// of them wins and the other loses. This function is only here to be proved.
-pub fn both_pick_one_winner(
-  edit a: Offer,
-  edit b: Offer,
-  times: (Time, Time),
-  edit rng: Rng,
-) -> Bool {
-  require a.service.clashes_with(b.service)
-  claim result
-
-  claim_of_a = a.service
-  verdict_of_a = a.hear_claim(b.service, times.0, edit rng)
-  verdict_of_b = b.hear_claim(claim_of_a, times.1, edit rng)
-  (verdict_of_a, verdict_of_b) is (:won, :lost(_)) | (:lost(_), :won)
 }

@@ -48,3 +48,14 @@ test "each loss takes the next number, and probes again" {
     is :lost(Loss { was_in_use: false, .. })
   expect offer.service.name.text == "TV (2019) (3)"
 }
+
+// That the new name is spelled differently is proved, but clashes go by the Unicode key.
+test "a new name never clashes with one that was given up" (wanted: Text) {
+  var rng = random.new(1), offer = started(wanted), given_up = List<Service>()
+  for _ in 0..12 {
+    rival = cast(0, offer.service.name.text)
+    expect offer.hear_claim(rival, 20s, edit rng) is :lost(_)
+    given_up.push(rival)
+    expect not given_up.any(service => service.clashes_with(offer.service))
+  }
+}

@@ -12,6 +12,7 @@ pub data ServiceId { device: Address, slot: Size }
 
 // Names that differ only in case, or in how an accent was typed, have the same key.
 pub type Name { pub readonly text: Text, pub readonly key: Text }
+  claim @key == unicode.name_key(@text)
 
 pub fn Name.new(text: Str) -> Name { Name { text, key: unicode.name_key(text) } }
 
@@ -36,9 +37,18 @@ pub fn Service.beats(self, rival: Service) -> Bool {
   (@since, @id.device, @id.slot) < (rival.since, rival.id.device, rival.id.slot)
 }
 
+pub spec fn Service.loses_to(self, rival: Service) -> Bool {
+  @clashes_with(rival) and rival.beats(self)
+}
+
 pub proof fn rivals_agree(a: Service, b: Service) {
   claim a.clashes_with(b) == b.clashes_with(a)
   claim if a.clashes_with(b) { a.beats(b) != b.beats(a) }
+
+  // Two services of one kind can't both keep a name.
+  claim if a.id != b.id and a.kind == b.kind and a.name.text == b.name.text {
+    a.loses_to(b) != b.loses_to(a)
+  }
 }
 
 // Three rivals can't each lose to the next, which would leave the name to nobody.

@@ -1,0 +1,92 @@
+// The terms in which a device's claims are written. None of this runs.
+part of device
+
+// The service's own device says that it has the name, and it has the better claim.
+spec fn outranks(record: Record, sender: Address, own: Service) -> Bool {
+  record.service.id.device == sender and own.loses_to(record.service)
+}
+
+spec fn takes_name(packet: Packet, sender: Address, own: Service) -> Bool {
+  match packet {
+    :probe(rival) => own.loses_to(rival)
+    :announcement(rival) => outranks(Record.fresh(rival), sender, own)
+    :reply(records) => any record in records { outranks(record, sender, own) }
+    :goodbye(_) | :query(_) => false
+  }
+}
+
+spec fn has_rival(packet: Packet, own: Service) -> Bool {
+  match packet {
+    :probe(rival) | :announcement(rival) => own.clashes_with(rival)
+    :reply(records) => any record in records { own.clashes_with(record.service) }
+    :goodbye(_) | :query(_) => false
+  }
+}
+
+spec fn announces(acts: [Act], service: Service) -> Bool {
+  any act in acts { act is :send(:announcement(sent)) and sent == service }
+}
+
+spec fn says_goodbye(acts: [Act], service: Service) -> Bool {
+  any act in acts { act is :send(:goodbye(sent)) and sent == service }
+}
+
+spec fn reports_renaming(acts: [Act], service: Service) -> Bool {
+  any act in acts { act is :rename(renaming) and renaming.given_up == service }
+}
+
+// What an offer does about its rivals. A loser moves on to a new name, and takes back the old one
+// if it was in use. Any other offer stays as it was, and defends a name that's in use.
+spec fn responds(
+  before: Offer,
+  after: Offer,
+  acts: [Act],
+  sender: Address,
+  packet: Packet,
+) -> Bool {
+  own = before.service
+  if takes_name(packet, sender, own) {
+    after.has_given_way(before)
+      and reports_renaming(acts, own)
+      and (not before.is_in_use() or says_goodbye(acts, own))
+  } else {
+    after == before
+      and (not (before.is_in_use() and has_rival(packet, own)) or announces(acts, own))
+  }
+}
+
+spec fn all_respond(
+  before: [Offer],
+  after: [Offer],
+  acts: [Act],
+  sender: Address,
+  packet: Packet,
+) -> Bool {
+  after.size == before.size
+    and every slot, offer in before { responds(offer, after[slot], acts, sender, packet) }
+}
+
+// The packet claims just this name, in any of the three ways that a device can.
+spec fn is_claim_to(packet: Packet, service: Service) -> Bool {
+  match packet {
+    :probe(sent) | :announcement(sent) => sent == service
+    :reply(records) => records.size == 1 and records[0].service == service
+    :goodbye(_) | :query(_) => false
+  }
+}
+
+// `Device.hear` gives up a name just when `takes_name` holds. So when two rivals hear each other,
+// exactly one gives way, however far each has got with its probing.
+pub proof fn both_pick_one_winner(a: Service, from_a: Packet, b: Service, from_b: Packet) {
+  require a.clashes_with(b), is_claim_to(from_a, a), is_claim_to(from_b, b)
+  claim takes_name(from_b, b.id.device, a) != takes_name(from_a, a.id.device, b)
+  claim has_rival(from_b, a) and has_rival(from_a, b)
+}
+
+spec fn has_stand_in(packet: Packet, service: Service) -> Bool {
+  match packet {
+    :announcement(announced) => stands_in_for(Record.fresh(announced), service)
+    :reply(records) => any record in records { stands_in_for(record, service) }
+    :probe(_) | :goodbye(_) | :query(_) => false
+  }
+}
