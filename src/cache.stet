@@ -51,8 +51,19 @@ pub fn Cache.live_entries(self, now: Time) -> List<Entry> {
   @entries.values().filter(entry => entry.is_live(now))
 }
 
+// The record is of a live entry, and gives just the lifetime that's left.
+pub spec fn Cache.has_copy(self, record: Record, now: Time) -> Bool {
+  any entry in @entries.values() {
+    entry.service == record.service
+      and now < entry.expires
+      and not entry.is_withdrawn
+      and record.left == entry.expires - now
+  }
+}
+
 // The live entries, as they would be sent now.
 pub fn Cache.records(self, now: Time) -> List<Record> {
+  claim every record: Record { result.has(record) == @has_copy(record, now) }
   claim every record in result {
     any entry in @live_entries(now) {
       record.service == entry.service and record.left == entry.expires - now

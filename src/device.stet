@@ -7,7 +7,7 @@ import ./cache { Cache }
 import ./offer { Offer }
 import ./packet { Packet, Query, Record }
 import ./picker { Picker }
-import ./responder { Reply, Responder, has_enough_left, is_listed, stands_in_for }
+import ./responder { Responder, has_enough_left, is_listed, stands_in_for }
 import ./service { Address, Service, ServiceId, Time }
 
 pub data ServiceSetup { kind: Text, name: Text, lifetime: Duration }
@@ -86,12 +86,18 @@ pub fn Device.services_in_use(self) -> List<Service> {
 // What the device could tell an asker now. A relay's copy is only an answer while it has enough
 // lifetime left. After that the service's own device has to speak, which renews every copy.
 fn Device.answers(self, now: Time) -> List<Record> {
+  claim every record: Record { result.has(record) == @can_give(record, now) }
+
   own = @services_in_use().map(service => Record.fresh(service))
   own + @overheard.records(now).filter(record => has_enough_left(record))
 }
 
 // When the device next needs `wake`, unless it hears something first.
 pub fn Device.next_due(self, now: Time) -> Time? {
+  claim if @is_on and not @responder.owed.is_empty() {
+    result is some(due) and due <= @responder.due
+  }
+
   if not @is_on { return none }
   var times = @offers.filter_map(offer => offer.next_due())
   for picker in @pickers { times.push(picker.next_due(now)) }
@@ -101,6 +107,18 @@ pub fn Device.next_due(self, now: Time) -> Time? {
 
 // Does whatever is due.
 pub fn Device.wake(edit self, now: Time) -> List<Act> {
+  // Once the reply is due, every answer that's owed and can still be given is sent. Until then,
+  // nothing that's owed is forgotten.
+  claim if @is_on and old @responder.due <= now {
+    @responder.owed.is_empty() and every record: Record {
+      if (old self).can_give(record, now) and (old @responder.owed).has(record.service) {
+        replies_with(result, record)
+      }
+    }
+  } else {
+    @responder == old @responder
+  }
+
   var acts = List<Act>()
   if not @is_on { return acts }
 
@@ -115,24 +133,21 @@ pub fn Device.wake(edit self, now: Time) -> List<Act> {
     if picker.wake(now) is some(query) { acts.push(:send(:query(query))) }
   }
 
-  if @responder.next_due() is some(due) and due <= now {
-    reply = @reply(now)
-    if not reply.records.is_empty() { acts.push(:send(:reply(reply.records))) }
-    note_withheld(:other_reply, reply.shared_count, edit acts)
-  }
-
+  if @responder.next_due() is some(due) and due <= now { @reply(now, edit acts) }
   acts
 }
 
-fn Device.reply(edit self, now: Time) -> Reply {
-  // Every answer that's owed is given, with its full lifetime, if its name is still in use.
-  claim every offer in @offers {
-    if @is_on and offer.is_in_use() and (old @responder.owed).has(offer.service) {
-      result.records.has(Record { service: offer.service, left: offer.service.lifetime })
+fn Device.reply(edit self, now: Time, edit acts: List<Act>) {
+  claim @responder.owed.is_empty()
+  claim every record: Record {
+    if (old self).can_give(record, now) and (old @responder.owed).has(record.service) {
+      replies_with(acts, record)
     }
   }
 
-  @responder.reply(@answers(now))
+  reply = @responder.reply(@answers(now))
+  if not reply.records.is_empty() { acts.push(:send(:reply(reply.records))) }
+  note_withheld(:other_reply, reply.shared_count, edit acts)
 }
 
 pub fn Device.hear(edit self, sender: Address, packet: Packet, now: Time) -> List<Act> {
@@ -141,13 +156,20 @@ pub fn Device.hear(edit self, sender: Address, packet: Packet, now: Time) -> Lis
   // Every offer responds to its rivals, in whatever kind of packet they come.
   claim all_respond(old @offers, @offers, result, sender, packet)
 
-  // A query leaves an answer owed for each name in use, unless the asker's copy stands in for it.
+  // A query leaves each answer owed, unless the asker's copy stands in for it.
   claim if packet is :query(query) {
-    every offer in old @offers {
-      if offer.is_in_use() and offer.service.kind == query.kind {
-        @responder.owed.has(offer.service) or is_listed(query.known, offer.service)
+    every record: Record {
+      if (old self).can_give(record, now) and record.service.kind == query.kind {
+        @responder.owed.has(record.service) or is_listed(query.known, record.service)
       }
     }
+  }
+
+  // The reply is due within 120 ms of the first query, and no later packet puts it off.
+  claim if (old @responder.owed).is_empty() {
+    @responder.owed.is_empty() or @responder.due <= now + 120ms
+  } else {
+    @responder.due == old @responder.due
   }
 
   // No packet cancels an answer that's owed, unless it has a record that stands in for it.

@@ -90,3 +90,17 @@ spec fn has_stand_in(packet: Packet, service: Service) -> Bool {
     :probe(_) | :goodbye(_) | :query(_) => false
   }
 }
+
+// A record that the device could give an asker now: a name that it uses, with its full lifetime, or
+// a relay's copy, with just the lifetime that's left, if that's at least half.
+spec fn Device.can_give(self, record: Record, now: Time) -> Bool {
+  is_own = @is_on and any offer in @offers {
+    offer.is_in_use() and record.service == offer.service and record.left == offer.service.lifetime
+  }
+
+  is_own or (@overheard.has_copy(record, now) and stands_in_for(record, record.service))
+}
+
+spec fn replies_with(acts: [Act], record: Record) -> Bool {
+  any act in acts { act is :send(:reply(records)) and records.has(record) }
+}

@@ -13,6 +13,8 @@ pub spec fn is_listed(known: Map<ServiceId, Record>, service: Service) -> Bool {
 }
 
 pub fn has_enough_left(record: Record) -> Bool {
+  claim result == stands_in_for(record, record.service)
+
   left = record.left - transit
   left >= record.service.lifetime - left
 }
@@ -25,7 +27,7 @@ fn covers(record: Record, service: Service) -> Bool {
 
 pub type Responder {
   pub readonly owed: List<Service>,  // a service is here once for each query that waits for it
-  due: Time,
+  pub readonly due: Time,            // when they're to be sent, if any are owed
 }
 
 // `shared_count` is how many answers were saved because several askers wanted the same record.
@@ -48,6 +50,7 @@ pub fn Responder.hear_query(
   claim every service in answers { @owed.has(service) or is_listed(known, service) }
   claim @owed == old @owed + answers.filter(service => not is_listed(known, service))
   claim result == answers.count(service => is_listed(known, service))
+  claim @due == if (old @owed).is_empty() { due } else { old @due }
 
   if @owed.is_empty() { @due = due }
   needed = answers.filter(service => {
