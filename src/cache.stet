@@ -25,6 +25,15 @@ fn Cache.merge(edit self, take entry: Entry) {
   @entries[id] = entry
 }
 
+// Nothing lasts longer than it did before, except as one of these records says.
+pub spec fn Cache.is_renewed_only_by(self, before: Cache, records: [Record], now: Time) -> Bool {
+  every id, entry in @entries {
+    before.entries.get(id) == entry or entry.is_withdrawn or any record in records {
+      entry.service == record.service and entry.expires == now - transit + record.left
+    }
+  }
+}
+
 pub fn Cache.hear(edit self, record: Record, now: Time) {
   // The lifetime runs from the sending, so passing a record on never makes it last longer.
   claim every id, entry in @entries {

@@ -98,6 +98,12 @@ pub fn Device.next_due(self, now: Time) -> Time? {
     result is some(due) and due <= @responder.due
   }
 
+  claim every picker in @pickers {
+    every _, entry in picker.cache.entries {
+      if @is_on and entry.is_live(now) { result is some(due) and due <= entry.expires }
+    }
+  }
+
   if not @is_on { return none }
   var times = @offers.filter_map(offer => offer.next_due())
   for picker in @pickers { times.push(picker.next_due(now)) }
@@ -119,6 +125,9 @@ pub fn Device.wake(edit self, now: Time) -> List<Act> {
     @responder == old @responder
   }
 
+  claim @may_do(result, now)
+  claim @is_renewed_only_by(old self, [], now)
+
   var acts = List<Act>()
   if not @is_on { return acts }
 
@@ -139,6 +148,7 @@ pub fn Device.wake(edit self, now: Time) -> List<Act> {
 
 fn Device.reply(edit self, now: Time, edit acts: List<Act>) {
   claim @responder.owed.is_empty()
+  claim if (old self).may_do(old acts, now) { @may_do(acts, now) }
   claim every record: Record {
     if (old self).can_give(record, now) and (old @responder.owed).has(record.service) {
       replies_with(acts, record)
@@ -155,6 +165,15 @@ pub fn Device.hear(edit self, sender: Address, packet: Packet, now: Time) -> Lis
 
   // Every offer responds to its rivals, in whatever kind of packet they come.
   claim all_respond(old @offers, @offers, result, sender, packet)
+
+  claim @is_renewed_only_by(old self, records_in(packet), now)
+
+  // All that it sends at once is about the names that it was using.
+  claim every act in result {
+    if act is :send(sent) {
+      sent is :announcement(service) | :goodbye(service) and (old self).uses_name(service)
+    }
+  }
 
   // A query leaves each answer owed, unless the asker's copy stands in for it.
   claim if packet is :query(query) {
@@ -183,6 +202,7 @@ pub fn Device.hear(edit self, sender: Address, packet: Packet, now: Time) -> Lis
     :announcement(service) => @hear_record(sender, Record.fresh(service), now, edit acts)
     :reply(records) => for at, record in records {
       invariant all_respond(old @offers, @offers, acts, sender, :reply(records[..at]))
+      invariant @is_renewed_only_by(old self, records[..at], now)
 
       @hear_record(sender, record, now, edit acts)
     }
@@ -236,6 +256,7 @@ fn Device.hear_goodbye(edit self, service: Service, now: Time) {
 fn Device.hear_record(edit self, sender: Address, record: Record, now: Time, edit acts: List<Act>) {
   claim (old acts).is_prefix_of(acts)
   claim all_respond(old @offers, @offers, acts, sender, :reply([record]))
+  claim @is_renewed_only_by(old self, [record], now)
   claim every service in old @responder.owed {
     @responder.owed.has(service) or stands_in_for(record, service)
   }

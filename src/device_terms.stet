@@ -94,13 +94,50 @@ spec fn has_stand_in(packet: Packet, service: Service) -> Bool {
 // A record that the device could give an asker now: a name that it uses, with its full lifetime, or
 // a relay's copy, with just the lifetime that's left, if that's at least half.
 spec fn Device.can_give(self, record: Record, now: Time) -> Bool {
-  is_own = @is_on and any offer in @offers {
-    offer.is_in_use() and record.service == offer.service and record.left == offer.service.lifetime
-  }
-
-  is_own or (@overheard.has_copy(record, now) and stands_in_for(record, record.service))
+  (@uses_name(record.service) and record.left == record.service.lifetime)
+    or (@overheard.has_copy(record, now) and stands_in_for(record, record.service))
 }
 
 spec fn replies_with(acts: [Act], record: Record) -> Bool {
   any act in acts { act is :send(:reply(records)) and records.has(record) }
+}
+
+// No record that's sent says more than the device knows, and no name is used before its probing
+// ends.
+spec fn Device.may_send(self, packet: Packet, now: Time) -> Bool {
+  match packet {
+    :announcement(service) => @uses_name(service)
+    :reply(records) => every record in records { @can_give(record, now) }
+    :query(query) => any picker in @pickers {
+      every _, record in query.known { picker.cache.has_copy(record, now) }
+    }
+    :probe(_) => true
+    :goodbye(_) => false
+  }
+}
+
+spec fn Device.uses_name(self, service: Service) -> Bool {
+  @is_on and any offer in @offers { offer.is_in_use() and offer.service == service }
+}
+
+spec fn Device.may_do(self, acts: [Act], now: Time) -> Bool {
+  every act in acts { act is not :send(packet) or @may_send(packet, now) }
+}
+
+spec fn records_in(packet: Packet) -> [Record] {
+  match packet {
+    :announcement(service) => [Record.fresh(service)]
+    :reply(records) => records
+    :probe(_) | :goodbye(_) | :query(_) => []
+  }
+}
+
+// Of the copies that its pickers show and that it relays, none lasts longer than it did before,
+// except as one of these records says.
+spec fn Device.is_renewed_only_by(self, before: Device, records: [Record], now: Time) -> Bool {
+  @overheard.is_renewed_only_by(before.overheard, records, now)
+    and @pickers.size == before.pickers.size
+    and every at, picker in @pickers {
+      picker.cache.is_renewed_only_by(before.pickers[at].cache, records, now)
+    }
 }

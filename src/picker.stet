@@ -17,7 +17,7 @@ pub const shortest_lifetime = 5s
 
 pub type Picker {
   pub readonly kind: Text,
-  cache: Cache = Cache(),
+  pub readonly cache: Cache = Cache(),
   last_asked: Time? = none,
   regular_due: Time,
   gap: Duration = shortest_gap,
@@ -32,15 +32,14 @@ pub fn Picker.open(kind: Str, now: Time, edit rng: Rng) -> Picker {
 
 pub fn Picker.hear(edit self, record: Record, now: Time) {
   claim @last_asked == old @last_asked
-  claim every id, entry in @cache.entries {
-    (old @cache.entries).get(id) == entry or entry.expires == now - transit + record.left
-  }
+  claim @cache.is_renewed_only_by(old @cache, [record], now)
 
   if record.service.kind == @kind { @cache.hear(record, now) }
 }
 
 pub fn Picker.hear_goodbye(edit self, service: Service, now: Time) {
   claim @last_asked == old @last_asked
+  claim @cache.is_renewed_only_by(old @cache, [], now)
 
   if service.kind == @kind { @cache.hear_goodbye(service, now) }
 }
@@ -79,6 +78,8 @@ fn Picker.query_due(self, now: Time) -> Time {
 
 // When the picker next has to ask, or to drop a service.
 pub fn Picker.next_due(self, now: Time) -> Time {
+  claim every _, entry in @cache.entries { not entry.is_live(now) or result <= entry.expires }
+
   var due = @query_due(now)
   for _, entry in @cache.entries {
     if entry.is_live(now) { due = min(due, entry.expires) }
@@ -91,6 +92,10 @@ pub fn Picker.next_due(self, now: Time) -> Time {
 pub fn Picker.wake(edit self, now: Time) -> Query? {
   claim if result is not none and old @last_asked is some(asked) { now >= asked + 1s }
   claim @last_asked == if result is none { old @last_asked } else { now }
+  claim identical(@cache, old @cache)
+  claim if result is some(query) {
+    every _, record in query.known { @cache.has_copy(record, now) }
+  }
 
   if now < @query_due(now) { return none }
   @last_asked = now

@@ -46,9 +46,17 @@ fn Simulation.next_due(self) -> Time? {
   times.min()
 }
 
+spec fn shows_nothing_expired(instant: Instant) -> Bool {
+  every event in instant.events {
+    event is not :picker(change) or every entry in change.after { instant.now < entry.expires }
+  }
+}
+
 // Runs the next instant: first the scenario's steps, then the packets that arrive, and then the
 // devices' timers. Returns none at the scenario's end.
 pub fn Simulation.advance(edit self) -> Instant? {
+  claim if result is some(instant) { shows_nothing_expired(instant) }
+
   now = try @next_due()
   if now >= @scenario.end { return none }
 
