@@ -57,6 +57,7 @@ pub fn Device.new(address: Address, setup: Setup, rng: Rng) -> Device {
 
 pub fn Device.plug_in(edit self, now: Time) {
   require not @is_on
+  claim every offer in @offers { offer.sent == 0 }
 
   @is_on = true
   for edit offer in @offers { offer.start(now, edit @rng) }
@@ -65,6 +66,8 @@ pub fn Device.plug_in(edit self, now: Time) {
 
 // The power goes, with no time to tell anyone.
 pub fn Device.unplug(edit self) {
+  claim not @is_on and @pickers.is_empty() and @overheard.entries.is_empty()
+
   @is_on = false
   @pickers.clear()
   @responder = Responder()
@@ -73,6 +76,14 @@ pub fn Device.unplug(edit self) {
 
 // An orderly stop, which withdraws the device's services first.
 pub fn Device.shut_down(edit self) -> List<Act> {
+  claim every act in result {
+    act is :send(:goodbye(service)) and (old self).uses_name(service)
+  }
+
+  claim every offer in old @offers {
+    if old @is_on and offer.is_in_use() { says_goodbye(result, offer.service) }
+  }
+
   goodbyes = @services_in_use().map(service => Act.send(:goodbye(service)))
   @unplug()
   goodbyes
@@ -127,6 +138,8 @@ pub fn Device.wake(edit self, now: Time) -> List<Act> {
 
   claim @may_do(result, now)
   claim @is_renewed_only_by(old self, [], now)
+  claim @offers.size == (old @offers).size
+  claim every slot, before in old @offers { counts_only_probes(before, @offers[slot], result) }
 
   var acts = List<Act>()
   if not @is_on { return acts }
@@ -147,7 +160,7 @@ pub fn Device.wake(edit self, now: Time) -> List<Act> {
 }
 
 fn Device.reply(edit self, now: Time, edit acts: List<Act>) {
-  claim @responder.owed.is_empty()
+  claim @responder.owed.is_empty() and (old acts).is_prefix_of(acts)
   claim if (old self).may_do(old acts, now) { @may_do(acts, now) }
   claim every record: Record {
     if (old self).can_give(record, now) and (old @responder.owed).has(record.service) {

@@ -27,6 +27,10 @@ spec fn announces(acts: [Act], service: Service) -> Bool {
   any act in acts { act is :send(:announcement(sent)) and sent == service }
 }
 
+spec fn probes_for(acts: [Act], service: Service) -> Bool {
+  any act in acts { act is :send(:probe(sent)) and sent == service }
+}
+
 spec fn says_goodbye(acts: [Act], service: Service) -> Bool {
   any act in acts { act is :send(:goodbye(sent)) and sent == service }
 }
@@ -64,6 +68,13 @@ spec fn all_respond(
 ) -> Bool {
   after.size == before.size
     and every slot, offer in before { responds(offer, after[slot], acts, sender, packet) }
+}
+
+// The offer keeps its claim, and gets closer to using the name only by a probe that's sent.
+spec fn counts_only_probes(before: Offer, after: Offer, acts: [Act]) -> Bool {
+  after.service == before.service
+    and before.sent <= after.sent <= before.sent + 1
+    and (after.sent == before.sent or before.sent >= 3 or probes_for(acts, before.service))
 }
 
 // The packet claims just this name, in any of the three ways that a device can.

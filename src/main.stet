@@ -23,7 +23,8 @@ fn read_scenario(file: cli.FileOrDash) -> Scenario {
   parser.parse(text)
 }
 
-fn print_report(scenario: Scenario, options: Options, add: fn([u8]) fails io.Error) {
+// With no ports, the report can depend only on the scenario and the options.
+fn print_report(scenario: Scenario, options: Options, add: fn([u8]) fails io.Error) uses nothing {
   var simulation = Simulation(scenario, options.seed), summary = Summary {}
   timeline = Timeline(scenario, options.packets)
   add("Timeline\n")

@@ -57,7 +57,11 @@ pub fn Offer.start(edit self, now: Time, edit rng: Rng) {
 }
 
 // Whether the probing is over, so that the device may answer under this name.
-pub fn Offer.is_in_use(self) -> Bool { @sent > probe_count }
+pub fn Offer.is_in_use(self) -> Bool {
+  claim result == (@sent >= 4)  // three probes, and the first announcement
+
+  @sent > probe_count
+}
 
 pub fn Offer.next_due(self) -> Time? { @service.since + try schedule.get(@sent) }
 

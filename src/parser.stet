@@ -22,7 +22,7 @@ type Parser {
   end: Time? = none,
 }
 
-pub fn parse(text: Str) -> Scenario {
+pub fn parse(text: Str) -> Scenario uses nothing {
   var parser = Parser {}
   for index, line in text.trim_prefix("\u{feff}").lines() {
     parser.read_line(line, index + 1) catch e {

@@ -25,6 +25,8 @@ pub type Picker {
   // without this they would all ask at once. With it, the first one's query serves the rest.
   lateness: Int,
 }
+  // Rule 5's times rest on this.
+  claim @gap <= 60s and (@last_asked is not some(asked) or @regular_due <= asked + 60s)
 
 pub fn Picker.open(kind: Str, now: Time, edit rng: Rng) -> Picker {
   Picker { kind, regular_due: now + rng.between(20, 120) * 1ms, lateness: rng.below(20) }
@@ -78,6 +80,7 @@ fn Picker.query_due(self, now: Time) -> Time {
 
 // When the picker next has to ask, or to drop a service.
 pub fn Picker.next_due(self, now: Time) -> Time {
+  claim if @last_asked is some(asked) { result <= asked + 60s }
   claim every _, entry in @cache.entries { not entry.is_live(now) or result <= entry.expires }
 
   var due = @query_due(now)
@@ -91,6 +94,7 @@ pub fn Picker.next_due(self, now: Time) -> Time {
 // Returns a query, if one is due.
 pub fn Picker.wake(edit self, now: Time) -> Query? {
   claim if result is not none and old @last_asked is some(asked) { now >= asked + 1s }
+  claim if old @last_asked is some(asked) and now >= asked + 60s { result is not none }
   claim @last_asked == if result is none { old @last_asked } else { now }
   claim identical(@cache, old @cache)
   claim if result is some(query) {
