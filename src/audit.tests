@@ -6,13 +6,14 @@ import ./network { Delivery }
 import ./packet { Packet, Query, Record }
 import ./parser { parse }
 import ./scenario { Action, Scenario }
-import ./service { Address, Service, Time }
+import ./service { Address, Service, ServiceId, Time }
 import ./simulation { Instant, Simulation }
 import ./summary { Summary }
 import ./wiring { Wiring }
 
 // What the auditor knows of one device, since it was last plugged in.
 data Watched {
+  plugged_in: Time = 0s,
   expiries: Map<Service, Time> = Map(),  // the latest of all the copies heard
   goodbyes: Set<Service> = Set(),
   shown: Map<Text, Set<Text>> = Map(),  // by kind
@@ -26,6 +27,7 @@ type Auditor {
   scenario: Scenario,
   wiring: Wiring,
   devices: List<Watched>,
+  loss_counts: Map<ServiceId, Int> = Map(),
   taken: Map<Service, Time> = Map(),  // when each name's probing ended
   promised: Map<Service, Time> = Map(),  // until when each service's own device has vouched for it
   claims_heard: List<(Address, Service)> = [],  // in this instant, and from their own devices
@@ -113,6 +115,14 @@ fn Auditor.check_pickers(self, now: Time) {
       expect (device.shown.get(kind) else Set<Text>())
         == Set.of(services.map(service => row(service)))
       for service in services { expect now < @promised[service] }
+
+      next_query = if device.last_asked.get(kind) is some(asked) {
+        asked + 60s
+      } else {
+        device.plugged_in + 120ms
+      }
+
+      expect now <= next_query or not @wiring.is_on[address]
     }
   }
 }
@@ -158,6 +168,7 @@ fn Auditor.watch(edit self, instant: Instant) {
 fn Auditor.watch_step(edit self, action: Action) {
   @wiring.watch_step(action, @now)
   @calm_since = @now
+  if action is :plug_in(address) { @devices[address].plugged_in = @now }
   if action is :unplug(address) | :shut_down(address) {
     @devices[address] = Watched { shown: @devices[address].shown }
   }
@@ -206,11 +217,18 @@ fn Watched.settle(edit self, service: Service) -> Int {
   count
 }
 
+// The name that the user chose, with the next number after each loss.
+fn Auditor.name_of(self, id: ServiceId) -> Text {
+  chosen = @scenario.members[id.device].setup.services[id.slot].name
+  if @loss_counts.get(id) is some(count) { "{chosen} ({count + 1})" } else { chosen }
+}
+
 fn Auditor.watch_act(edit self, address: Address, act: Act) {
   match act {
     :send(packet) => @watch_send(address, packet)
     :take_name(service) => {
       expect @devices[address].probes.count(probe => probe == service) == 3
+      expect service.name.text == @name_of(service.id)
       @devices[address].in_use.push(service)
       @taken[service] = @now
     }
@@ -221,7 +239,9 @@ fn Auditor.watch_act(edit self, address: Address, act: Act) {
           and is_older_rival(rival, renaming.given_up)
       })
 
-      expect renaming.new_name != renaming.given_up.name.text
+      expect renaming.given_up.name.text == @name_of(renaming.given_up.id)
+      @loss_counts.increment(renaming.given_up.id)
+      expect renaming.new_name == @name_of(renaming.given_up.id)
       @devices[address].in_use.retain(service => service != renaming.given_up)
       _ = @devices[address].settle(renaming.given_up)
       @totals.renamings.push((@now, renaming))

@@ -67,6 +67,7 @@ pub fn Device.plug_in(edit self, now: Time) {
 // The power goes, with no time to tell anyone.
 pub fn Device.unplug(edit self) {
   claim not @is_on and @pickers.is_empty() and @overheard.entries.is_empty()
+  claim @responder.owed.is_empty()
 
   @is_on = false
   @pickers.clear()

@@ -88,6 +88,27 @@ test "answers that a relay makes needless are counted as saved by another reply"
   })
 }
 
+const tv_and_phone = "device tv on n\noffers cast TV for 20s\ndevice phone on n\nbrowses cast"
+
+test "the summary leaves out a service that expires just as the run ends" with scenarios {
+  with_tool(() => {
+    report_until = "{tv_and_phone}\nat 5s unplug tv\nend"
+    expect run_command("-", input: "{report_until} 1m").stdout
+      .contains("21.817s  phone  cast picker shows nothing\n")
+    expect run_command("-", input: "{report_until} 21.816s").stdout
+      .contains("phone's cast picker shows 1 service\n")
+    expect run_command("-", input: "{report_until} 21.817s").stdout
+      .contains("phone's cast picker shows nothing\n")
+  })
+}
+
+test "a service that was renewed and then shut down isn't said to have expired" with scenarios {
+  with_tool(() => {
+    report = run_command("-", input: "{tv_and_phone}\nat 1m shutdown tv\nend 2m").stdout
+    expect report.contains(`- "TV" on tv is gone`) and not report.contains("has expired")
+  })
+}
+
 test "a seed repeats its run, and another seed gives another" with scenarios {
   with_tool(() => {
     report = run_command("lounge --packets --seed 7").stdout

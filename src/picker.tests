@@ -53,6 +53,16 @@ test "a picker asks four more times before a service expires" (seed: Int) {
   expect asked.map(at => at - asked[0]) == [0s, 2s, 4s, 6s]
 }
 
+test "it asks at the same four points of a long lifetime" (seed: Int) {
+  lifetime = each(2m, 75m)
+  var picker = opened(seed)
+  picker.hear(Record.fresh(Service { ..cast(0), lifetime }), transit)
+  asked = picker.run(transit, lifetime)
+  for percent in [80, 85, 90, 95] {
+    expect asked.any(at => lifetime / 100 * percent <= at <= lifetime / 100 * (percent + 2))
+  }
+}
+
 test "many dying services cause no more than a query a second" {
   var picker = opened()
   for device in 0..50 { picker.hear(Record.fresh(cast(device)), device * 70ms) }

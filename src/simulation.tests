@@ -37,6 +37,19 @@ test "a healthy service appears within about a second, and never drops out" (see
   expect outcome.pickers is [(at, ["TV@0"])] and at <= 1005ms
 }
 
+// These lifetimes fall in every way across the minute between regular queries.
+type LifetimeSeconds = Int where 5 <= it <= 300
+
+test "nor does it drop out once the queries have slowed, with or without a relay" (
+  seed: Int,
+  lifetime: LifetimeSeconds,
+  has_relay: Bool,
+) {
+  hub = if has_relay { "device hub on lounge\nrelays" } else { "" }
+  offer = "device tv on lounge\noffers cast TV for {lifetime}s"
+  expect outcome_of([offer, hub, phone, "end 20m"], seed).pickers is [(_, ["TV@0"])]
+}
+
 test "a picker that opens late fills in a quarter of a second" (seed: Int) {
   late_phone = "device phone on lounge unplugged\nbrowses cast\nat 10s plug phone"
   outcome = outcome_of([tv, late_phone, "end 1m"], seed)
