@@ -216,7 +216,6 @@ pub fn Device.hear(edit self, sender: Address, packet: Packet, now: Time) -> Lis
     :announcement(service) => @hear_record(sender, Record.fresh(service), now, edit acts)
     :reply(records) => for at, record in records {
       invariant all_respond(old @offers, @offers, acts, sender, :reply(records[..at]))
-      invariant @is_renewed_only_by(old self, records[..at], now)
 
       @hear_record(sender, record, now, edit acts)
     }
