@@ -42,6 +42,9 @@ pub type Device {
   responder: Responder = Responder(),
   overheard: Cache = Cache(),  // other devices' services, which only a relay keeps
 }
+  // So a relay can't answer for one of its own names from a copy, before or after it's in use.
+  claim every offer in @offers { offer.service.id.device == @address }
+  claim every _, entry in @overheard.entries { entry.service.id.device != @address }
 
 // The device starts with its power off.
 pub fn Device.new(address: Address, setup: Setup, rng: Rng) -> Device {
@@ -137,8 +140,11 @@ pub fn Device.wake(edit self, now: Time) -> List<Act> {
     @responder == old @responder
   }
 
+  // It neither passes on nor keeps a copy for longer than it was told.
   claim @may_do(result, now)
   claim @is_renewed_only_by(old self, [], now)
+
+  claim @is_on == old @is_on
   claim @offers.size == (old @offers).size
   claim every slot, before in old @offers { counts_only_probes(before, @offers[slot], result) }
 
@@ -176,10 +182,12 @@ fn Device.reply(edit self, now: Time, edit acts: List<Act>) {
 
 pub fn Device.hear(edit self, sender: Address, packet: Packet, now: Time) -> List<Act> {
   require @is_on
+  claim @is_on
 
   // Every offer responds to its rivals, in whatever kind of packet they come.
   claim all_respond(old @offers, @offers, result, sender, packet)
 
+  // A copy lasts only as long as its packet says, counted from the sending.
   claim @is_renewed_only_by(old self, records_in(packet), now)
 
   // All that it sends at once is about the names that it was using.
