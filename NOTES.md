@@ -50,13 +50,14 @@
 - Until a clash is settled, a picker shows both services, each with its device.
 - A picker first asks after 20 to 120 ms. The gaps then double from 1 s to 60 s. It also asks when a
   service has about 20%, 15%, 10% and 5% of its lifetime left.
+- A device that's plugged in again has new pickers, which don't know when the old ones last asked.
 - A lifetime under 5 s is refused, since a picker that asks once a second couldn't be sure to renew it.
 - An unplugged device stays in pickers until its lifetime runs out, and a relay may answer for it
   until half is gone. A picker is empty while its own device is off.
 - A device replies within 20 to 120 ms, and a relay within 14 ms, so that one packet of the relay's
   saves everyone else's.
 - A relay's copy with under half of its lifetime left isn't an answer: it's neither sent nor counted
-  as saved.
+  as saved, even if it had enough when the query came.
 - Nobody yields a name to a relayed claim. The device announces its own, so that a live rival responds.
 - An answer is one service for one query from one device, so relays add to the number saved.
   Announcements aren't counted as answers, but one can save an answer as another reply does. An answer

@@ -80,28 +80,54 @@ Times are written like `250ms`, `1.5s` or `2m30s`. Quote a word that has spaces,
 with `#`. Declare a device before you name it or its network. NOTES.md has the devices' timings.
 
 ## What's proved and what's tested
-Proved, for every input:
-- When two services claim one name and each hears the other's claim, exactly one wins, however far
-  each has got with its probing. The winner is unchanged, and the loser goes back to probing. Passing
-  the claims from packets to that rule, and the loser's new name, are only tested.
-- A service sends three probes for a name before it first announces it, and starts again when it
-  loses one. That a device answers only after that is tested.
-- A picker's contents never include a copy that has expired, and a copy expires when the lifetime
-  in its packet runs out, counted from the sending. A relay's list of copies gives just the lifetime
-  that's left. Goodbyes, and that the timeline drops a service at that very moment, are only tested.
-- A device that hears a query for one of its services owes an answer, unless the asker's copy has at
-  least half of its lifetime left. No packet cancels that, except one whose record of the service
-  has at least half left. The device's next reply has every answer that it owes for a name that it
-  still uses. That the reply goes out in time, and a relay's choice of answers, are only tested.
-- A picker's queries are at least a second apart, for as long as it has power.
+The rules are numbered as in NOTES.md. The proofs are about one device and one call at a time, for
+any packet, any time and any state of the device. They don't cover a call that panics.
 
-Tested: src/audit.tests runs random homes with losses, relays, unpluggings and joins, and holds every
-event against a separate model of the rules. It checks the counts of saved answers too (for a relay,
-only a lower bound), and that in the end each picker shows just the services that are there, under
-different names. Other tests cover the scenario's syntax, the report, and that a seed repeats its
-run. test/crowd.sh runs 100 devices that all want one name.
+**1. One winner.** Of two services of one kind and name, exactly one beats the other, and both sides
+work out the same one. A device that hears a better claim in its rival's probe, announcement or
+reply moves to a name with a higher number, reports the renaming, says goodbye if the old name was
+in use, and has to probe again. Otherwise it keeps its name, and announces it if it's in use and the
+packet has a rival, even a relayed one. Only tested: which different spellings count as one name,
+that the new name isn't such a spelling of an old one, and the new name that the report gives.
+
+**2. Nothing expired.** Neither a picker's contents nor any change to them that the simulation
+reports has a copy that has expired. A copy lasts only as long as its packet says, counted from the
+sending. Every copy that a device sends, as a relay or in a query, has just the lifetime that's left.
+A device asks to be woken by the time that a copy in its pickers expires. Only tested: that pickers
+and relays learn and keep what they hear, goodbyes included, and that the timeline drops a service
+at that very moment.
+
+**3. Withholding.** A device that hears a query owes an answer for each name of that kind that it
+uses, and a relay for each such copy with half of its lifetime left, unless the asker's copy has at
+least half left. No packet cancels that, except one whose record of the service has at least half
+left. The reply is due within 120 ms, no later packet puts it off, and the device asks to be woken
+by then. Woken then, it sends every answer that it owes and can still give. Only tested: that the
+simulation does wake it, a relay's shorter wait, and the counts of saved answers.
+
+**4. Probing first.** A device announces or answers for its own service only once the name is in use,
+and that takes three probes since it last lost a name or was plugged in. That the probes go out on
+time is only tested.
+
+**5. Recovery.** Only tested, apart from this: once a picker has asked, it's due to ask again within
+a minute. The times in NOTES.md come from reasoning about the rules, and not from a proof.
+
+**6. A picker's pace.** Its queries are at least a second apart, for as long as it has power. That
+a device keeps its pickers, and sends just the queries that they make, is only tested.
+
+**7. The same report.** The compiler checks that parsing, the run and the report use no clock, file or
+outside random number. That a seed repeats its run is tested.
+
+The network, the parser and the report's wording are only tested.
+
+src/audit.tests runs random homes with losses, relays, unpluggings and lifetimes from 5s to 75m, on
+networks that may or may not be joined. It holds every event against a separate model of the rules
+and of the network: who hears each packet and when, what each picker shows, each reply and its
+deadline, the exact counts of saved answers, and rule 5's times. The model takes the network's word
+only for which packets a loss between 0% and 100% takes. src/simulation.tests comes close to each of
+rule 5's first three times. test/crowd.sh runs 100 devices that all want one name.
 
 ## The code
 src/device.stet is one node, made of offer (names), responder (answers), picker and cache. It takes
-packets and the time, and does no input or output. src/network.stet and src/simulation.stet run the
-nodes, and src/timeline.stet and src/summary.stet write the report.
+packets and the time, and does no input or output. src/device_terms.stet defines the terms of its
+claims. src/network.stet and src/simulation.stet run the nodes, and src/timeline.stet and
+src/summary.stet write the report.
