@@ -191,11 +191,7 @@ pub fn Device.hear(edit self, sender: Address, packet: Packet, now: Time) -> Lis
   claim @is_renewed_only_by(old self, records_in(packet), now)
 
   // All that it sends at once is about the names that it was using.
-  claim every act in result {
-    if act is :send(sent) {
-      sent is :announcement(service) | :goodbye(service) and (old self).uses_name(service)
-    }
-  }
+  claim (old self).only_speaks_of_its_names(result)
 
   // A query leaves each answer owed, unless the asker's copy stands in for it.
   claim if packet is :query(query) {
@@ -224,6 +220,7 @@ pub fn Device.hear(edit self, sender: Address, packet: Packet, now: Time) -> Lis
     :announcement(service) => @hear_record(sender, Record.fresh(service), now, edit acts)
     :reply(records) => for at, record in records {
       invariant all_respond(old @offers, @offers, acts, sender, :reply(records[..at]))
+      invariant (old self).only_speaks_of_its_names(acts)
 
       @hear_record(sender, record, now, edit acts)
     }
@@ -237,6 +234,7 @@ pub fn Device.hear(edit self, sender: Address, packet: Packet, now: Time) -> Lis
 fn Device.hear_claim(edit self, rival: Service, now: Time, edit acts: List<Act>) {
   claim (old acts).is_prefix_of(acts)
   claim all_respond(old @offers, @offers, acts, rival.id.device, :probe(rival))
+  claim if @is_on { (old self).only_speaks_of_its_names(acts[(old acts).size..]) }
 
   for edit offer in @offers {
     match offer.hear_claim(rival, now, edit @rng) {
@@ -277,6 +275,7 @@ fn Device.hear_goodbye(edit self, service: Service, now: Time) {
 fn Device.hear_record(edit self, sender: Address, record: Record, now: Time, edit acts: List<Act>) {
   claim (old acts).is_prefix_of(acts)
   claim all_respond(old @offers, @offers, acts, sender, :reply([record]))
+  claim if @is_on { (old self).only_speaks_of_its_names(acts[(old acts).size..]) }
   claim @is_renewed_only_by(old self, [record], now)
   claim every service in old @responder.owed {
     @responder.owed.has(service) or stands_in_for(record, service)

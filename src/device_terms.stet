@@ -135,6 +135,17 @@ spec fn Device.may_do(self, acts: [Act], now: Time) -> Bool {
   every act in acts { act is not :send(packet) or @may_send(packet, now) }
 }
 
+// Nothing is sent but announcements and goodbyes, and those only for names that are in use.
+spec fn Device.only_speaks_of_its_names(self, acts: [Act]) -> Bool {
+  every act in acts {
+    match act {
+      :send(:announcement(service)) | :send(:goodbye(service)) => @uses_name(service)
+      :send(_) => false
+      :take_name(_) | :rename(_) | :withhold(_, _) => true
+    }
+  }
+}
+
 spec fn records_in(packet: Packet) -> [Record] {
   match packet {
     :announcement(service) => [Record.fresh(service)]
