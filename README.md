@@ -92,10 +92,10 @@ that the new name isn't such a spelling of an old one, and the new name that the
 
 **2. Nothing expired.** Neither a picker's contents nor any change to them that the simulation
 reports has a copy that has expired. A copy lasts only as long as its packet says, counted from the
-sending. Every copy that a device sends, as a relay or in a query, has just the lifetime that's left.
-A device asks to be woken by the time that a copy in its pickers expires. Only tested: that pickers
-and relays learn and keep what they hear, goodbyes included, and that the timeline drops a service
-at that very moment.
+sending. Every copy that a device sends, as a relay or in a query, has just the lifetime that's
+left. A device asks to be woken by the time that a copy in its pickers expires. Only tested: that
+pickers and relays learn and keep what they hear, goodbyes included, and that the timeline drops a
+service at that very moment.
 
 **3. Withholding.** A device that hears a query owes an answer for each name of that kind that it
 uses, and a relay for each such copy with half of its lifetime left, unless the asker's copy has at
@@ -104,18 +104,18 @@ left. The reply is due within 120 ms, no later packet puts it off, and the devic
 by then. Woken then, it sends every answer that it owes and can still give. Only tested: that the
 simulation does wake it, a relay's shorter wait, and the counts of saved answers.
 
-**4. Probing first.** A device announces or answers for its own service only once the name is in use,
-and that takes three probes since it last lost a name or was plugged in. That the probes go out on
-time is only tested.
+**4. Probing first.** A device announces or answers for its own service only once the name is in
+use, and that takes three probes since it last lost a name or was plugged in. That the probes go out
+on time is only tested.
 
 **5. Recovery.** Only tested, apart from this: once a picker has asked, it's due to ask again within
 a minute. The times in NOTES.md come from reasoning about the rules, and not from a proof.
 
-**6. A picker's pace.** Its queries are at least a second apart, for as long as it has power. That
-a device keeps its pickers, and sends just the queries that they make, is only tested.
+**6. A picker's pace.** Its queries are at least a second apart, for as long as it has power. That a
+device keeps its pickers, and sends just the queries that they make, is only tested.
 
-**7. The same report.** The compiler checks that parsing, the run and the report use no clock, file or
-outside random number. That a seed repeats its run is tested.
+**7. The same report.** The compiler checks that parsing, the run and the report use no clock, file
+or outside random number. That a seed repeats its run is tested.
 
 The network, the parser and the report's wording are only tested.
 
