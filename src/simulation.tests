@@ -89,6 +89,13 @@ test "after a join, the older claim keeps the name as soon as a picker asks" (se
   expect outcome_of([loft, tv, phone, "end 2m"], seed).open_clash_count == 0
 }
 
+// With this seed, the two televisions probe at 115ms and 116ms.
+test "two devices don't both give way when the winner restarts as their probes cross" {
+  rival = "device rival on loft\noffers cast TV for 20s\nat 100ms join lounge loft"
+  outcome = outcome_of([tv, rival, "at 116ms unplug tv", "at 116ms plug tv", "end 5s"], 49)
+  expect outcome.renamings == [(1, "TV (2)")]
+}
+
 test "a relay doesn't keep an unplugged service alive" (seed: Int) {
   relays = "device r1 on lounge\nrelays\ndevice r2 on lounge\nrelays"
   late_phone = "device phone on lounge unplugged\nbrowses cast\nat 6s plug phone"
