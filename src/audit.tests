@@ -1,6 +1,7 @@
 // Runs random homes, and holds every event against the rules in NOTES.md. The auditor is written
 // from those rules: it sees only the events, and calls none of the devices' code.
-import ./device { Act, Reason }
+import random
+import ./device { Act, Reason, Renaming }
 import ./homes
 import ./network { Delivery }
 import ./packet { Packet, Query, Record }
@@ -31,6 +32,8 @@ type Auditor {
   taken: Map<Service, Time> = Map(),  // when each name's probing ended
   promised: Map<Service, Time> = Map(),  // until when each service's own device has vouched for it
   claims_heard: List<(Address, Service)> = [],  // in this instant, and from their own devices
+  outranked: Set<Service> = Set(),  // claims that have been made, and have heard a better one
+  yields: Set<(Text, ServiceId, ServiceId)> = Set(),  // the name, who gave it up, and to whom
   // This instant's saved answers: those that the rules call for, and those that devices reported.
   savings: Map<(Address, Reason), Int> = Map(),
   reported_savings: Map<(Address, Reason), Int> = Map(),
@@ -162,6 +165,7 @@ fn Auditor.watch(edit self, instant: Instant) {
     expect not @devices[address].in_use.any(own => is_older_rival(rival, own))
   }
 
+  expect @outranked.is_empty()
   expect @reported_savings == @savings
 }
 
@@ -176,7 +180,7 @@ fn Auditor.watch_step(edit self, action: Action) {
 
 fn Auditor.watch_arrival(edit self, receiver: Address, delivery: Delivery) {
   match delivery.packet {
-    :probe(service) => @claims_heard.push((receiver, service))
+    :probe(service) => @watch_claim(receiver, service)
     :goodbye(service) => @devices[receiver].goodbyes.add(service)
     :query(query) => for answer in @answers(receiver, @now) {
       if answer.service.kind != query.kind { continue }
@@ -194,11 +198,15 @@ fn Auditor.watch_arrival(edit self, receiver: Address, delivery: Delivery) {
   @drop_lapsed_debts(receiver, @now)
 }
 
+fn Auditor.watch_claim(edit self, receiver: Address, rival: Service) {
+  @claims_heard.push((receiver, rival))
+  @outranked.extend(@devices[receiver].probes.filter(own => is_older_rival(rival, own)))
+}
+
 fn Auditor.watch_record(edit self, receiver: Address, sender: Address, record: Record) {
+  if record.service.id.device == sender { @watch_claim(receiver, record.service) }
   edit device = @devices[receiver]
   if record.service.id.device == sender {
-    @claims_heard.push((receiver, record.service))
-
     // The name is lost here, so a later record of the same packet has no answer to save.
     device.owed.retain(debt => {
       debt.0.id.device != receiver or not is_older_rival(record.service, debt.0)
@@ -232,22 +240,30 @@ fn Auditor.watch_act(edit self, address: Address, act: Act) {
       @devices[address].in_use.push(service)
       @taken[service] = @now
     }
-    :rename(renaming) => {
-      expect @claims_heard.any(((hearer, rival)) => {
-        hearer == address
-          and rival.id.device == renaming.winner
-          and is_older_rival(rival, renaming.given_up)
-      })
-
-      expect renaming.given_up.name.text == @name_of(renaming.given_up.id)
-      @loss_counts.increment(renaming.given_up.id)
-      expect renaming.new_name == @name_of(renaming.given_up.id)
-      @devices[address].in_use.retain(service => service != renaming.given_up)
-      _ = @devices[address].settle(renaming.given_up)
-      @totals.renamings.push((@now, renaming))
-    }
+    :rename(renaming) => @watch_renaming(address, renaming)
     :withhold(reason, count) => @reported_savings.get_or_insert((address, reason), 0) += count
   }
+}
+
+fn Auditor.watch_renaming(edit self, address: Address, renaming: Renaming) {
+  given_up = renaming.given_up
+  (_, winner) = @claims_heard.first_where(((hearer, rival)) => {
+    hearer == address and rival.id.device == renaming.winner and is_older_rival(rival, given_up)
+  }) else panic("a name is only given up to a better claim that has just been heard")
+
+  // However they're ranked, two services never each give up one name to the other.
+  name = given_up.name.text.lower_ascii()
+  expect not @yields.has((name, winner.id, given_up.id))
+  @yields.add((name, given_up.id, winner.id))
+
+  expect given_up.name.text == @name_of(given_up.id)
+  @loss_counts.increment(given_up.id)
+  expect renaming.new_name == @name_of(given_up.id)
+  _ = @outranked.swap_remove(given_up)
+  @devices[address].probes.retain(service => service != given_up)
+  @devices[address].in_use.retain(service => service != given_up)
+  _ = @devices[address].settle(given_up)
+  @totals.renamings.push((@now, renaming))
 }
 
 fn Auditor.watch_send(edit self, address: Address, packet: Packet) {
@@ -368,7 +384,8 @@ fn Auditor.check_open_clashes(self, listed: [(Service, Service)]) {
   expect clashes.all(((older, newer)) => listed.has((older, newer)) or listed.has((newer, older)))
 }
 
-fn audit(home: Str, seed: Int) {
+// Returns the run's renamings.
+fn audit(home: Str, seed: Int) -> List<(Time, Renaming)> {
   scenario = parse(home)
   var simulation = Simulation(scenario, seed), summary = Summary {}
   var auditor = Auditor {
@@ -386,33 +403,44 @@ fn audit(home: Str, seed: Int) {
   auditor.check_end()
   auditor.check_open_clashes(simulation.open_clashes())
   expect summary == auditor.totals
+  summary.renamings
 }
 
 test "every event in a random home keeps the rules, and it recovers in time" (seed: Int) {
   set_time_limit(120s)
-  audit(homes.random_home(:quick, seed), seed)
+  _ = audit(homes.random_home(:quick, seed), seed)
 }
 
 test "so does a home with lifetimes of both seconds and minutes" (seed: Int) {
   set_time_limit(120s)
-  audit(homes.random_home(:mixed, seed), seed)
+  _ = audit(homes.random_home(:mixed, seed), seed)
 }
 
 test "so does a home with lifetimes of up to 75 minutes" (seed: Int) {
   set_time_limit(120s)
-  audit(homes.random_home(:slow, seed), seed)
+  _ = audit(homes.random_home(:slow, seed), seed)
 }
 
-test "a home where a picker's copies hide a clash" { audit(homes.hidden_clash, 1) }
+// A run is the same up to an added step, so the first one shows when the second should lose power.
+test "so does a home where a rival restarts just as a clash is settled" (seed: Int) {
+  set_time_limit(120s)
+  home = homes.random_rivals(seed)
+  var rng = random.new(seed)
+  (at, renaming) = rng.choice(audit(home, seed)) else panic("all of its services want one name")
+  restart = homes.random_restart([renaming.winner, renaming.given_up.id.device], at, edit rng)
+  _ = audit(home + restart, seed)
+}
+
+test "a home where a picker's copies hide a clash" { _ = audit(homes.hidden_clash, 1) }
 
 test "a home where a device hears its own defense just after it has lost the name" {
-  audit(homes.late_defense, 640)
+  _ = audit(homes.late_defense, 640)
 }
 
 test "a home where one reply both takes a name and relays the answer for it" {
-  audit(homes.claim_and_relayed_answer, -32377)
+  _ = audit(homes.claim_and_relayed_answer, -32377)
 }
 
 test "a home where a relay's copy grows too old just before another reply renews it" {
-  audit(homes.copy_lapses_in_a_relay, 3569287181)
+  _ = audit(homes.copy_lapses_in_a_relay, 3569287181)
 }

@@ -1,5 +1,6 @@
 // Scenarios for audit.tests: random homes, and the ones in which the audit has found something.
 import random { Rng }
+import ./service { Address, Time }
 
 fn pick(edit rng: Rng, choices: [Str]) -> Text { choices[rng.below(choices.size)] }
 
@@ -60,6 +61,39 @@ fn power_steps(device: Int, is_late: Bool, pace: Pace, edit rng: Rng) -> Text {
     if rng.chance(0.2) { break }
     at += if rng.chance(0.3) { rng.below(5) } else { rng.below(longest_gap_ms) }
     text.add("at {at}ms plug d{device}\n")
+  }
+
+  text
+}
+
+// Televisions that all want one name. Some are deaf while they probe, and some can't hear others
+// for longer, so their claims cross when a picker opens, above all if a relay answers it.
+pub fn random_rivals(seed: Int) -> Text {
+  var rng = random.new(seed), text = "end 100s\n"
+  count = rng.between(2, 6)
+  for device in 0..count {
+    text.add("device d{device} on n\n")
+    text.add("offers cast TV for 20s\n".repeat(if rng.chance(0.2) { 2 } else { 1 }))
+    if rng.chance(0.8) { text.add("lose 100% to d{device} between 0s and 3s\n") }
+  }
+
+  for _ in 0..rng.below(count * count) {
+    text.add("lose 100% from d{rng.below(count)} to d{rng.below(count)} between 0s and 5s\n")
+  }
+
+  if rng.chance(0.7) { text.add("device hub on n\nrelays\n") }
+  text + "device phone on n unplugged\nbrowses cast\nat 4s plug phone\n"
+}
+
+// Some of these devices go off and on again, within a few packets' time of `around`.
+pub fn random_restart(devices: [Address], around: Time, edit rng: Rng) -> Text {
+  var text = ""
+  for device in Set.of(devices) {
+    if rng.chance(0.3) { continue }
+    off_ms = max(around.ms() + rng.between(-6, 6), 0)
+    on_ms = off_ms + if rng.chance(0.5) { 0 } else { rng.below(12) }
+    text.add("at {off_ms}ms {pick(edit rng, ["unplug", "shutdown"])} d{device}\n")
+    text.add("at {on_ms}ms plug d{device}\n")
   }
 
   text
