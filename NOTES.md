@@ -11,8 +11,8 @@
 - **Who wins a name?** The spec only asks that both sides agree. The older claim wins, and then the
   device that the scenario lists first. Multicast DNS ranks a claim by whether its probing is over,
   which can change while packets cross, so that for a moment both sides think they've won. Our rank
-  never changes. Its price is a clock: on real devices a wrong clock could let a newcomer take a
-  name, though both sides would still agree. The simulated devices share one clock.
+  changes only with a loss of power. Its price is a clock: on real devices a wrong clock could let a
+  newcomer take a name, though both sides would still agree. The simulated devices share one clock.
 - **Whose is "another reply"?** Both readings count: the device's own reply to somebody else, and a
   reply from a relay, which is a device that answers for others from what it has overheard.
 - **Do devices notice that networks were joined?** They don't. A clash is settled when one of the
@@ -47,6 +47,8 @@
   "TV (2019)" becomes "TV (2019) (2)".
 - A device keeps a new name through a loss of power, but its claim then starts afresh, so it loses to
   anyone who took the name meanwhile.
+- For 10 ms after it loses power, a device neither probes nor gives up a name, however soon it's
+  plugged in again. A rival that it hears then may already have given way to it.
 - Until a clash is settled, a picker shows both services, each with its device.
 - A picker first asks after 20 to 120 ms. The gaps then double from 1 s to 60 s. It also asks when a
   service has about 20%, 15%, 10% and 5% of its lifetime left.

@@ -87,8 +87,10 @@ any packet, any time and any state of the device. They don't cover a call that p
 work out the same one. A device that hears a better claim in its rival's probe, announcement or
 reply moves to a name with a higher number, reports the renaming, says goodbye if the old name was
 in use, and has to probe again. Otherwise it keeps its name, and announces it if it's in use and the
-packet has a rival, even a relayed one. Only tested: which different spellings count as one name,
-that the new name isn't such a spelling of an old one, and the new name that the report gives.
+packet has a rival, even a relayed one. The exception is the 10 ms after a loss of power, when it
+neither claims a name nor gives one up, so two rivals don't both lose even if one restarts as their
+packets cross. Only tested: which names count as one name, that the new name isn't another spelling
+of an old one, and the new name that the report gives.
 
 **2. Nothing expired.** Neither a picker's contents nor any change to them that the simulation
 reports has a copy that has expired. A copy lasts only as long as its packet says, counted from the

@@ -5,10 +5,14 @@ part device_terms
 import random { Rng }
 import ./cache { Cache }
 import ./offer { Offer }
-import ./packet { Packet, Query, Record }
+import ./packet { Packet, Query, Record, transit }
 import ./picker { Picker }
 import ./responder { Responder, has_enough_left, is_listed, stands_in_for }
 import ./service { Address, Service, ServiceId, Time }
+
+// A restart gives each claim a new rank. Until this long after the power went, a rival's packet may
+// be from one that has since given way to the old rank, so yielding to it could make both lose.
+const restart_time = 2 * transit
 
 pub data ServiceSetup { kind: Text, name: Text, lifetime: Duration }
 
@@ -37,7 +41,8 @@ pub type Device {
   is_relay: Bool,
   rng: Rng,
   pub readonly is_on: Bool = false,
-  pub readonly offers: List<Offer>,  // names are the one thing that outlasts a loss of power
+  earliest_start: Time = 0s,         // for its offers, after a loss of power
+  pub readonly offers: List<Offer>,  // names are all that it remembers through a loss of power
   pub readonly pickers: List<Picker> = [],
   responder: Responder = Responder(),
   overheard: Cache = Cache(),  // other devices' services, which only a relay keeps
@@ -60,26 +65,31 @@ pub fn Device.new(address: Address, setup: Setup, rng: Rng) -> Device {
 
 pub fn Device.plug_in(edit self, now: Time) {
   require not @is_on
-  claim every offer in @offers { offer.sent == 0 }
+  claim every offer in @offers {
+    offer.sent == 0 and offer.starts == max(now, old @earliest_start)
+  }
 
   @is_on = true
-  for edit offer in @offers { offer.start(now, edit @rng) }
+  for edit offer in @offers { offer.start(max(now, @earliest_start), edit @rng) }
   for kind in @picker_kinds { @pickers.push(Picker.open(kind, now, edit @rng)) }
 }
 
 // The power goes, with no time to tell anyone.
-pub fn Device.unplug(edit self) {
+pub fn Device.unplug(edit self, now: Time) {
   claim not @is_on and @pickers.is_empty() and @overheard.entries.is_empty()
   claim @responder.owed.is_empty()
+  claim @earliest_start == now + 10ms
 
   @is_on = false
+  @earliest_start = now + restart_time
   @pickers.clear()
   @responder = Responder()
   @overheard = Cache()
 }
 
 // An orderly stop, which withdraws the device's services first.
-pub fn Device.shut_down(edit self) -> List<Act> {
+pub fn Device.shut_down(edit self, now: Time) -> List<Act> {
+  claim @earliest_start == now + 10ms
   claim every act in result {
     act is :send(:goodbye(service)) and (old self).uses_name(service)
   }
@@ -89,7 +99,7 @@ pub fn Device.shut_down(edit self) -> List<Act> {
   }
 
   goodbyes = @services_in_use().map(service => Act.send(:goodbye(service)))
-  @unplug()
+  @unplug(now)
   goodbyes
 }
 
@@ -185,7 +195,7 @@ pub fn Device.hear(edit self, sender: Address, packet: Packet, now: Time) -> Lis
   claim @is_on
 
   // Every offer responds to its rivals, in whatever kind of packet they come.
-  claim all_respond(old @offers, @offers, result, sender, packet)
+  claim all_respond(old @offers, @offers, result, sender, packet, now)
 
   // A copy lasts only as long as its packet says, counted from the sending.
   claim @is_renewed_only_by(old self, records_in(packet), now)
@@ -219,7 +229,7 @@ pub fn Device.hear(edit self, sender: Address, packet: Packet, now: Time) -> Lis
     :probe(service) => @hear_claim(service, now, edit acts)
     :announcement(service) => @hear_record(sender, Record.fresh(service), now, edit acts)
     :reply(records) => for at, record in records {
-      invariant all_respond(old @offers, @offers, acts, sender, :reply(records[..at]))
+      invariant all_respond(old @offers, @offers, acts, sender, :reply(records[..at]), now)
       invariant (old self).only_speaks_of_its_names(acts)
 
       @hear_record(sender, record, now, edit acts)
@@ -233,14 +243,14 @@ pub fn Device.hear(edit self, sender: Address, packet: Packet, now: Time) -> Lis
 
 fn Device.hear_claim(edit self, rival: Service, now: Time, edit acts: List<Act>) {
   claim (old acts).is_prefix_of(acts)
-  claim all_respond(old @offers, @offers, acts, rival.id.device, :probe(rival))
+  claim all_respond(old @offers, @offers, acts, rival.id.device, :probe(rival), now)
   claim if @is_on { (old self).only_speaks_of_its_names(acts[(old acts).size..]) }
 
   for edit offer in @offers {
     match offer.hear_claim(rival, now, edit @rng) {
       :no_clash => {}
       // A defense is never withheld. A winner that's still probing is about to be heard anyway.
-      :won => if offer.is_in_use() { acts.push(:send(:announcement(offer.service))) }
+      :kept => if offer.is_in_use() { acts.push(:send(:announcement(offer.service))) }
       :lost(loss) => {
         new_name = offer.service.name.text
         acts.push(:rename(Renaming { given_up: loss.given_up, new_name, winner: rival.id.device }))
@@ -274,7 +284,7 @@ fn Device.hear_goodbye(edit self, service: Service, now: Time) {
 
 fn Device.hear_record(edit self, sender: Address, record: Record, now: Time, edit acts: List<Act>) {
   claim (old acts).is_prefix_of(acts)
-  claim all_respond(old @offers, @offers, acts, sender, :reply([record]))
+  claim all_respond(old @offers, @offers, acts, sender, :reply([record]), now)
   claim if @is_on { (old self).only_speaks_of_its_names(acts[(old acts).size..]) }
   claim @is_renewed_only_by(old self, [record], now)
   claim every service in old @responder.owed {

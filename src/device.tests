@@ -72,10 +72,18 @@ test "a loser says goodbye, drops the answer that it owed, and keeps its new nam
     == [:rename(Renaming { given_up, new_name: "TV (2)", winner: 0 }), :send(:goodbye(given_up))]
   expect device.run(20s, 20700ms).all(act => act is :send(:probe(_)))
 
-  device.unplug()
+  device.unplug(21s)
   device.plug_in(30s)
   _ = device.run(30s, 35s)
   expect device.services_in_use().map(service => service.name.text) == ["TV (2)"]
+}
+
+test "a device gives up no name until 10 ms after it lost power" {
+  var device = established(television)
+  device.unplug(20s)
+  device.plug_in(20003ms)
+  expect device.hear(0, :announcement(cast(0)), 20009ms).is_empty()
+  expect device.hear(0, :announcement(cast(0)), 20010ms) is [:rename(_)]
 }
 
 test "an answer for a name that has been lost isn't counted as saved" {
@@ -88,8 +96,8 @@ test "an answer for a name that has been lost isn't counted as saved" {
 
 test "shutting down withdraws only the names that are in use" {
   var device = established(television), newcomer = plugged_in(television)
-  expect device.shut_down() == [:send(:goodbye(device.offers[0].service))]
-  expect newcomer.shut_down().is_empty()
+  expect device.shut_down(15s) == [:send(:goodbye(device.offers[0].service))]
+  expect newcomer.shut_down(15s).is_empty()
   expect device.next_due(20s) is none and newcomer.wake(20s).is_empty()
 }
 
@@ -98,7 +106,7 @@ test "a picker forgets what it showed when the power goes" {
   _ = device.hear(0, :announcement(cast(0)), 10s)
   expect device.pickers[0].contents(11s).size == 1
 
-  device.unplug()
+  device.unplug(11s)
   device.plug_in(12s)
   expect device.pickers[0].contents(12s).is_empty()
 }

@@ -15,6 +15,10 @@ spec fn takes_name(packet: Packet, sender: Address, own: Service) -> Bool {
   }
 }
 
+spec fn gives_way(offer: Offer, packet: Packet, sender: Address, now: Time) -> Bool {
+  now >= offer.starts and takes_name(packet, sender, offer.service)
+}
+
 spec fn has_rival(packet: Packet, own: Service) -> Bool {
   match packet {
     :probe(rival) | :announcement(rival) => own.clashes_with(rival)
@@ -47,10 +51,12 @@ spec fn responds(
   acts: [Act],
   sender: Address,
   packet: Packet,
+  now: Time,
 ) -> Bool {
   own = before.service
-  if takes_name(packet, sender, own) {
+  if gives_way(before, packet, sender, now) {
     after.has_given_way(before)
+      and after.starts == now
       and reports_renaming(acts, own)
       and (not before.is_in_use() or says_goodbye(acts, own))
   } else {
@@ -65,14 +71,16 @@ spec fn all_respond(
   acts: [Act],
   sender: Address,
   packet: Packet,
+  now: Time,
 ) -> Bool {
   after.size == before.size
-    and every slot, offer in before { responds(offer, after[slot], acts, sender, packet) }
+    and every slot, offer in before { responds(offer, after[slot], acts, sender, packet, now) }
 }
 
 // The offer keeps its claim, and gets closer to using the name only by a probe that's sent.
 spec fn counts_only_probes(before: Offer, after: Offer, acts: [Act]) -> Bool {
   after.service == before.service
+    and after.starts == before.starts
     and before.sent <= after.sent <= before.sent + 1
     and (after.sent == before.sent or before.sent >= 3 or probes_for(acts, before.service))
 }
@@ -86,12 +94,39 @@ spec fn is_claim_to(packet: Packet, service: Service) -> Bool {
   }
 }
 
-// `Device.hear` gives up a name just when `takes_name` holds. So when two rivals hear each other,
+// A claim that an offer sent, and how the offer stood when it heard its rival's.
+data Side { claimed: Service, packet: Packet, sent_at: Time, offer: Offer, heard_at: Time }
+
+// The claim went out before the rival's came in, and the offer still has it.
+spec fn Side.still_claims(self) -> Bool {
+  @offer.service == @claimed and @offer.starts <= @sent_at <= @heard_at
+}
+
+// The claim went out before a loss of power, and so the offer has a new rank.
+spec fn Side.has_restarted(self) -> Bool {
+  @sent_at <= @heard_at and @sent_at.micros() + 10_000 < @offer.starts.micros()
+}
+
+spec fn Side.hears(self, rival: Side) -> Bool {
+  is_claim_to(rival.packet, rival.claimed) and @heard_at == rival.sent_at + transit
+}
+
+spec fn Side.yields_to(self, rival: Side) -> Bool {
+  gives_way(@offer, rival.packet, rival.claimed.id.device, @heard_at)
+}
+
+// `Device.hear` gives up a name just when `gives_way` holds. So when two rivals hear each other,
 // exactly one gives way, however far each has got with its probing.
-pub proof fn both_pick_one_winner(a: Service, from_a: Packet, b: Service, from_b: Packet) {
-  require a.clashes_with(b), is_claim_to(from_a, a), is_claim_to(from_b, b)
-  claim takes_name(from_b, b.id.device, a) != takes_name(from_a, a.id.device, b)
-  claim has_rival(from_b, a) and has_rival(from_a, b)
+pub proof fn both_pick_one_winner(a: Side, b: Side) {
+  require a.claimed.clashes_with(b.claimed), a.hears(b), b.hears(a)
+  require a.still_claims(), b.still_claims()
+  claim a.yields_to(b) != b.yields_to(a)
+  claim has_rival(b.packet, a.claimed) and has_rival(a.packet, b.claimed)
+}
+
+pub proof fn a_restart_never_makes_both_lose(a: Side, b: Side) {
+  require a.hears(b), b.hears(a), a.has_restarted(), b.sent_at <= b.heard_at
+  claim not (a.yields_to(b) and b.yields_to(a))
 }
 
 spec fn has_stand_in(packet: Packet, service: Service) -> Bool {

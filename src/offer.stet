@@ -15,8 +15,10 @@ pub type Offer {
   pub readonly wanted: Text,           // the name that the user chose
   pub readonly attempt: Int = 1,       // the number after the name, which isn't shown while it's 1
   pub readonly sent: PacketCount = 0,  // how much of the schedule is done
+  pub readonly starts: Time = 0s,      // until then, it neither claims its name nor gives it up
 }
   claim @attempt >= 1 and @service.name.text == numbered(@wanted, @attempt)
+  claim @starts <= @service.since
 
 spec fn numbered(wanted: [u8], attempt: Int) -> [u8] {
   if attempt == 1 { wanted } else { wanted + " (" + signed_decimal(attempt) + ")" }
@@ -39,7 +41,7 @@ pub proof fn a_loser_has_a_new_name(before: Offer, after: Offer) {
 }
 
 // What an offer makes of another service's claim.
-pub type Verdict = no_clash | won | lost(Loss)
+pub type Verdict = no_clash | kept | lost(Loss)
 
 pub data Loss { given_up: Service, was_in_use: Bool }
 
@@ -49,10 +51,11 @@ pub fn Offer.new(id: ServiceId, kind: Str, name: Str, lifetime: Duration) -> Off
 }
 
 // Claims the current name afresh. The random wait spreads out devices that start together.
-pub fn Offer.start(edit self, now: Time, edit rng: Rng) {
-  claim @sent == 0
+pub fn Offer.start(edit self, at: Time, edit rng: Rng) {
+  claim @sent == 0 and @starts == at
 
-  @service.since = now + rng.below(250) * 1ms
+  @starts = at
+  @service.since = at + rng.below(250) * 1ms
   @sent = 0
 }
 
@@ -67,7 +70,8 @@ pub fn Offer.next_due(self) -> Time? { @service.since + try schedule.get(@sent) 
 
 // Returns the next probe or announcement, if it's due.
 pub fn Offer.wake(edit self, now: Time) -> Packet? {
-  claim @service == old @service
+  claim @service == old @service and @starts == old @starts
+  claim if result is not none { now >= @starts }
 
   // Only a probe that's sent counts toward the three that come before the name is used.
   claim @sent == old @sent + if result is none { 0 } else { 1 }
@@ -87,17 +91,18 @@ pub fn Offer.wake(edit self, now: Time) -> Packet? {
 // The loser starts to probe for "Name (2)", then "Name (3)", and so on.
 pub fn Offer.hear_claim(edit self, rival: Service, now: Time, edit rng: Rng) -> Verdict {
   claim (result is :no_clash) == not (old @service).clashes_with(rival)
-  claim (result is :lost(_)) == (old @service).loses_to(rival)
+  claim (result is :lost(_)) == ((old @service).loses_to(rival) and now >= old @starts)
   claim if result is :lost(loss) {
     loss == Loss { given_up: old @service, was_in_use: (old self).is_in_use() }
       and @has_given_way(old self)
       and @attempt == old @attempt + 1
+      and @starts == now
   } else {
     self == old self
   }
 
   if not @service.clashes_with(rival) { return :no_clash }
-  if @service.beats(rival) { return :won }
+  if @service.beats(rival) or now < @starts { return :kept }
 
   loss = Loss { given_up: @service, was_in_use: @is_in_use() }
   @attempt += 1

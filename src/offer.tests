@@ -30,7 +30,7 @@ test "three probes come before two announcements" {
 
 test "a name is kept against a later claim" {
   var rng = random.new(1), offer = started("TV")
-  expect offer.hear_claim(cast(0, "TV", since: 11s), 11s, edit rng) == :won
+  expect offer.hear_claim(cast(0, "TV", since: 11s), 11s, edit rng) == :kept
   expect offer.hear_claim(cast(0, "Radio", since: 1s), 11s, edit rng) == :no_clash
   expect offer.service.name.text == "TV"
 }

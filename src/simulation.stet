@@ -92,10 +92,11 @@ fn Simulation.take_step(edit self, action: Action, edit instant: Instant) {
       @carry_out(address, [], edit instant)
     }
     :unplug(address) => {
-      @nodes[address].device.unplug()
+      @nodes[address].device.unplug(instant.now)
       @carry_out(address, [], edit instant)
     }
-    :shut_down(address) => @carry_out(address, @nodes[address].device.shut_down(), edit instant)
+    :shut_down(address) =>
+      @carry_out(address, @nodes[address].device.shut_down(instant.now), edit instant)
     :join(first, second) => @network.join(first, second)
   }
 }
