@@ -110,6 +110,36 @@ test "relays don't hide a clash after a join" (seed: Int) {
   expect outcome.renamings.size == 1 and outcome.open_clash_count == 0
 }
 
+fn count_announcements(home: Str) -> Int {
+  var simulation = Simulation(parse(home), 1), count = 0
+  while simulation.advance() is some(instant) {
+    count += instant.events.count(event => event is :act(_, :send(:announcement(_))))
+  }
+
+  count
+}
+
+test "a relay's reply that lists ten rivals draws one announcement from each" {
+  var home = "device hub on n\nrelays\ndevice phone on n unplugged\nbrowses cast\n"
+  for at in 0..10 {
+    home.add("device tv{at} on n\noffers cast TV for 2m\nlose 100% to tv{at} between 0s and 3s\n")
+  }
+
+  // The rest are the two that come with each name: ten of "TV", and then nine new ones.
+  expect count_announcements("{home}at 4s plug phone\nend 1m") <= 10 + 2 * 19
+}
+
+test "defenses don't multiply when each television can't hear the older ones" {
+  var home = "end 1m\n"
+  for at in 0..12 {
+    home.add("device tv{at} on n unplugged\noffers cast TV for 2m\nat {2 * at}s plug tv{at}\n")
+    for older in 0..at { home.add("lose 100% from tv{older} to tv{at}\n") }
+  }
+
+  // Each announces twice, and in each of the 66 pairs the older answers the other's five packets.
+  expect count_announcements(home) <= 12 * 2 + 66 * 5
+}
+
 // The next three tests come close to the times that NOTES.md gives for rule 5, and hold both sides.
 test "a clash lasts for half a lifetime and up to a minute more, if the picker knows both" (
   seed: Int,
