@@ -34,6 +34,9 @@ type Auditor {
   claims_heard: List<(Address, Service)> = [],  // in this instant, and from their own devices
   outranked: Set<Service> = Set(),  // claims that have been made, and have heard a better one
   yields: Set<(Text, ServiceId, ServiceId)> = Set(),  // the name, who gave it up, and to whom
+  announced: Map<Service, Time> = Map(),  // when each name was last announced
+  challenged: Set<Service> = Set(),  // names in use whose device has heard a rival in this instant
+  goodbyes_due: Set<Service> = Set(),
   // This instant's saved answers: those that the rules call for, and those that devices reported.
   savings: Map<(Address, Reason), Int> = Map(),
   reported_savings: Map<(Address, Reason), Int> = Map(),
@@ -46,10 +49,14 @@ fn row(service: Service) -> Text { "{service.name.text} {service.id.device} {ser
 
 fn is_half_fresh(record: Record) -> Bool { (record.left - 5ms) * 2 >= record.service.lifetime }
 
-fn is_older_rival(rival: Service, own: Service) -> Bool {
+fn is_rival(rival: Service, own: Service) -> Bool {
   rival.id != own.id
     and rival.kind == own.kind
     and rival.name.text.lower_ascii() == own.name.text.lower_ascii()
+}
+
+fn is_older_rival(rival: Service, own: Service) -> Bool {
+  is_rival(rival, own)
     and (rival.since, rival.id.device, rival.id.slot) < (own.since, own.id.device, own.id.slot)
 }
 
@@ -140,6 +147,7 @@ fn Auditor.watch(edit self, instant: Instant) {
 
   @now = instant.now
   @claims_heard.clear()
+  @challenged.clear()
   @savings.clear()
   @reported_savings.clear()
   for address in 0..@devices.size { @drop_lapsed_debts(address, @now) }
@@ -165,7 +173,13 @@ fn Auditor.watch(edit self, instant: Instant) {
     expect not @devices[address].in_use.any(own => is_older_rival(rival, own))
   }
 
-  expect @outranked.is_empty()
+  // A name that's kept has an announcement that arrives no sooner than its rival's packet did.
+  for service in @challenged {
+    is_kept = @devices[service.id.device].in_use.has(service)
+    expect not is_kept or @announced[service] + 5ms >= @now
+  }
+
+  expect @outranked.is_empty() and @goodbyes_due.is_empty()
   expect @reported_savings == @savings
 }
 
@@ -173,6 +187,7 @@ fn Auditor.watch_step(edit self, action: Action) {
   @wiring.watch_step(action, @now)
   @calm_since = @now
   if action is :plug_in(address) { @devices[address].plugged_in = @now }
+  if action is :shut_down(address) { @goodbyes_due.extend(@devices[address].in_use) }
   if action is :unplug(address) | :shut_down(address) {
     @devices[address] = Watched { shown: @devices[address].shown }
   }
@@ -180,7 +195,7 @@ fn Auditor.watch_step(edit self, action: Action) {
 
 fn Auditor.watch_arrival(edit self, receiver: Address, delivery: Delivery) {
   match delivery.packet {
-    :probe(service) => @watch_claim(receiver, service)
+    :probe(service) => @watch_claim(receiver, service.id.device, service)
     :goodbye(service) => @devices[receiver].goodbyes.add(service)
     :query(query) => for answer in @answers(receiver, @now) {
       if answer.service.kind != query.kind { continue }
@@ -198,13 +213,15 @@ fn Auditor.watch_arrival(edit self, receiver: Address, delivery: Delivery) {
   @drop_lapsed_debts(receiver, @now)
 }
 
-fn Auditor.watch_claim(edit self, receiver: Address, rival: Service) {
+fn Auditor.watch_claim(edit self, receiver: Address, sender: Address, rival: Service) {
+  @challenged.extend(@devices[receiver].in_use.filter(own => is_rival(rival, own)))
+  if rival.id.device != sender { return }
   @claims_heard.push((receiver, rival))
   @outranked.extend(@devices[receiver].probes.filter(own => is_older_rival(rival, own)))
 }
 
 fn Auditor.watch_record(edit self, receiver: Address, sender: Address, record: Record) {
-  if record.service.id.device == sender { @watch_claim(receiver, record.service) }
+  @watch_claim(receiver, sender, record.service)
   edit device = @devices[receiver]
   if record.service.id.device == sender {
     // The name is lost here, so a later record of the same packet has no answer to save.
@@ -260,6 +277,7 @@ fn Auditor.watch_renaming(edit self, address: Address, renaming: Renaming) {
   @loss_counts.increment(given_up.id)
   expect renaming.new_name == @name_of(given_up.id)
   _ = @outranked.swap_remove(given_up)
+  if @devices[address].in_use.has(given_up) { @goodbyes_due.add(given_up) }
   @devices[address].probes.retain(service => service != given_up)
   @devices[address].in_use.retain(service => service != given_up)
   _ = @devices[address].settle(given_up)
@@ -279,8 +297,23 @@ fn Auditor.watch_send(edit self, address: Address, packet: Packet) {
     :probe(service) => @devices[address].probes.push(service)
     :query(query) => @watch_query(address, query)
     :reply(records) => @watch_reply(address, records)
-    :announcement(_) | :goodbye(_) => {}
+    :announcement(service) => @watch_announcement(service)
+    :goodbye(service) => {
+      expect service.id.device == address and @goodbyes_due.has(service)
+      _ = @goodbyes_due.swap_remove(service)
+    }
   }
+}
+
+// Apart from the two that come with a name, an announcement needs a rival to answer, and however
+// many rivals there are, no two are on their way at once.
+fn Auditor.watch_announcement(edit self, service: Service) {
+  if @now != @taken[service] and @now != @taken[service] + 1s {
+    expect @challenged.has(service)
+    expect @announced[service] + 5ms < @now
+  }
+
+  @announced[service] = @now
 }
 
 fn Auditor.watch_query(edit self, address: Address, query: Query) {
