@@ -60,6 +60,8 @@
   saves everyone else's.
 - A relay's copy with under half of its lifetime left isn't an answer: it's neither sent nor counted
   as saved, even if it had enough when the query came.
+- A device defends a name that it uses by announcing it at once, unless it did so in the last 5 ms.
+  One announcement answers every rival that's heard by the time that it arrives.
 - Nobody yields a name to a relayed claim. The device announces its own, so that a live rival responds.
 - An answer is one service for one query from one device, so relays add to the number saved.
   Announcements aren't counted as answers, but one can save an answer as another reply does. An answer

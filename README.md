@@ -86,11 +86,11 @@ any packet, any time and any state of the device. They don't cover a call that p
 **1. One winner.** Of two services of one kind and name, exactly one beats the other, and both sides
 work out the same one. A device that hears a better claim in its rival's probe, announcement or
 reply moves to a name with a higher number, reports the renaming, says goodbye if the old name was
-in use, and has to probe again. Otherwise it keeps its name, and announces it if it's in use and the
-packet has a rival, even a relayed one. The exception is the 10 ms after a loss of power, when it
-neither claims a name nor gives one up, so two rivals don't both lose even if one restarts as their
-packets cross. Only tested: which names count as one name, that the new name isn't another spelling
-of an old one, and the new name that the report gives.
+in use, and has to probe again. Otherwise it keeps its name. The exception is the 10 ms after a loss
+of power, when it neither claims a name nor gives one up, so two rivals don't both lose even if one
+restarts as their packets cross. It defends a name in use against any rival, even a relayed one, by
+one announcement, unless it has sent one in the last 5 ms. Only tested: which names count as one
+name, that the new name isn't another spelling of an old one, and the new name that the report gives.
 
 **2. Nothing expired.** Neither a picker's contents nor any change to them that the simulation
 reports has a copy that has expired. A copy lasts only as long as its packet says, counted from the

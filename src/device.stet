@@ -156,7 +156,9 @@ pub fn Device.wake(edit self, now: Time) -> List<Act> {
 
   claim @is_on == old @is_on
   claim @offers.size == (old @offers).size
-  claim every slot, before in old @offers { counts_only_probes(before, @offers[slot], result) }
+  claim every slot, before in old @offers {
+    counts_what_is_sent(before, @offers[slot], result, now)
+  }
 
   var acts = List<Act>()
   if not @is_on { return acts }
@@ -203,6 +205,12 @@ pub fn Device.hear(edit self, sender: Address, packet: Packet, now: Time) -> Lis
   // All that it sends at once is about the names that it was using.
   claim (old self).only_speaks_of_its_names(result)
 
+  // However many rivals a packet has, a name is defended at most once, and not at all while an
+  // announcement of it is on its way.
+  claim every service: Service {
+    most_defenses(service, result, @offers, now) <= most_defenses(service, [], old @offers, now)
+  }
+
   // A query leaves each answer owed, unless the asker's copy stands in for it.
   claim if packet is :query(query) {
     every record: Record {
@@ -231,6 +239,9 @@ pub fn Device.hear(edit self, sender: Address, packet: Packet, now: Time) -> Lis
     :reply(records) => for at, record in records {
       invariant all_respond(old @offers, @offers, acts, sender, :reply(records[..at]), now)
       invariant (old self).only_speaks_of_its_names(acts)
+      invariant every service: Service {
+        most_defenses(service, acts, @offers, now) <= most_defenses(service, [], old @offers, now)
+      }
 
       @hear_record(sender, record, now, edit acts)
     }
@@ -245,12 +256,14 @@ fn Device.hear_claim(edit self, rival: Service, now: Time, edit acts: List<Act>)
   claim (old acts).is_prefix_of(acts)
   claim all_respond(old @offers, @offers, acts, rival.id.device, :probe(rival), now)
   claim if @is_on { (old self).only_speaks_of_its_names(acts[(old acts).size..]) }
+  claim every service: Service {
+    most_defenses(service, acts, @offers, now) <= most_defenses(service, old acts, old @offers, now)
+  }
 
   for edit offer in @offers {
     match offer.hear_claim(rival, now, edit @rng) {
       :no_clash => {}
-      // A defense is never withheld. A winner that's still probing is about to be heard anyway.
-      :kept => if offer.is_in_use() { acts.push(:send(:announcement(offer.service))) }
+      :kept => if offer.defend(now) is some(packet) { acts.push(:send(packet)) }
       :lost(loss) => {
         new_name = offer.service.name.text
         acts.push(:rename(Renaming { given_up: loss.given_up, new_name, winner: rival.id.device }))
@@ -262,16 +275,21 @@ fn Device.hear_claim(edit self, rival: Service, now: Time, edit acts: List<Act>)
 
 // A relayed claim may be from a device that has gone, so nobody yields to one. Speaking up settles
 // the clash if the rival is still there.
-fn Device.hear_relayed_claim(self, rival: Service, edit acts: List<Act>) {
+fn Device.hear_relayed_claim(edit self, rival: Service, now: Time, edit acts: List<Act>) {
   claim (old acts).is_prefix_of(acts)
-  claim every offer in @offers {
-    if offer.is_in_use() and offer.service.clashes_with(rival) { announces(acts, offer.service) }
+  claim @offers.size == (old @offers).size
+  claim every slot, before in old @offers {
+    keeps_name(before, @offers[slot], acts, before.service.clashes_with(rival), now)
   }
 
-  for offer in @offers {
-    if offer.is_in_use() and offer.service.clashes_with(rival) {
-      acts.push(:send(:announcement(offer.service)))
-    }
+  claim if @is_on { (old self).only_speaks_of_its_names(acts[(old acts).size..]) }
+  claim every service: Service {
+    most_defenses(service, acts, @offers, now) <= most_defenses(service, old acts, old @offers, now)
+  }
+
+  for edit offer in @offers {
+    if not offer.service.clashes_with(rival) { continue }
+    if offer.defend(now) is some(packet) { acts.push(:send(packet)) }
   }
 }
 
@@ -287,6 +305,10 @@ fn Device.hear_record(edit self, sender: Address, record: Record, now: Time, edi
   claim all_respond(old @offers, @offers, acts, sender, :reply([record]), now)
   claim if @is_on { (old self).only_speaks_of_its_names(acts[(old acts).size..]) }
   claim @is_renewed_only_by(old self, [record], now)
+  claim every service: Service {
+    most_defenses(service, acts, @offers, now) <= most_defenses(service, old acts, old @offers, now)
+  }
+
   claim every service in old @responder.owed {
     @responder.owed.has(service) or stands_in_for(record, service)
   }
@@ -294,7 +316,7 @@ fn Device.hear_record(edit self, sender: Address, record: Record, now: Time, edi
   if sender == record.service.id.device {
     @hear_claim(record.service, now, edit acts)
   } else {
-    @hear_relayed_claim(record.service, edit acts)
+    @hear_relayed_claim(record.service, now, edit acts)
   }
 
   // An answer that couldn't have been sent isn't saved. Ask before this record renews the copy.

@@ -64,6 +64,15 @@ test "a name is defended against a later claim in any kind of packet" {
   expect device.hear(0, packet, 20s) == [:send(:announcement(device.offers[0].service))]
 }
 
+test "one announcement answers every rival that's heard by the time that it arrives" {
+  var device = established(television)
+  defense = Act.send(:announcement(device.offers[0].service))
+  rivals = [cast(2, since: 18s), cast(3, since: 19s)]
+  expect device.hear(0, :reply(rivals.map(rival => Record.fresh(rival))), 20s) == [defense]
+  expect device.hear(2, :announcement(rivals[0]), 20005ms).is_empty()
+  expect device.hear(3, :announcement(rivals[1]), 20006ms) == [defense]
+}
+
 test "a loser says goodbye, drops the answer that it owed, and keeps its new name when unplugged" {
   var device = established(television)
   given_up = device.offers[0].service

@@ -43,8 +43,25 @@ spec fn reports_renaming(acts: [Act], service: Service) -> Bool {
   any act in acts { act is :rename(renaming) and renaming.given_up == service }
 }
 
+// The offer stays as it was, except that it answers a rival to a name that's in use, if no
+// announcement is doing so already.
+spec fn keeps_name(before: Offer, after: Offer, acts: [Act], is_rivaled: Bool, now: Time) -> Bool {
+  if is_rivaled and before.would_defend(now) {
+    after.has_defended(before, now) and announces(acts, before.service)
+  } else {
+    after == before
+  }
+}
+
+// The announcements of a service among these acts, plus the one that its offer could still send
+// now.
+spec fn most_defenses(service: Service, acts: [Act], offers: [Offer], now: Time) -> Int {
+  acts.count(act => act is :send(:announcement(sent)) and sent == service)
+    + offers.count(offer => offer.service == service and offer.would_defend(now))
+}
+
 // What an offer does about its rivals. A loser moves on to a new name, and takes back the old one
-// if it was in use. Any other offer stays as it was, and defends a name that's in use.
+// if it was in use.
 spec fn responds(
   before: Offer,
   after: Offer,
@@ -60,8 +77,7 @@ spec fn responds(
       and reports_renaming(acts, own)
       and (not before.is_in_use() or says_goodbye(acts, own))
   } else {
-    after == before
-      and (not (before.is_in_use() and has_rival(packet, own)) or announces(acts, own))
+    keeps_name(before, after, acts, has_rival(packet, own), now)
   }
 }
 
@@ -77,12 +93,17 @@ spec fn all_respond(
     and every slot, offer in before { responds(offer, after[slot], acts, sender, packet, now) }
 }
 
-// The offer keeps its claim, and gets closer to using the name only by a probe that's sent.
-spec fn counts_only_probes(before: Offer, after: Offer, acts: [Act]) -> Bool {
+// The offer keeps its claim, and counts only the probes and announcements that are sent.
+spec fn counts_what_is_sent(before: Offer, after: Offer, acts: [Act], now: Time) -> Bool {
   after.service == before.service
     and after.starts == before.starts
     and before.sent <= after.sent <= before.sent + 1
     and (after.sent == before.sent or before.sent >= 3 or probes_for(acts, before.service))
+    and if after.sent > before.sent and after.is_in_use() {
+      after.announced == now and announces(acts, before.service)
+    } else {
+      after.announced == before.announced
+    }
 }
 
 // The packet claims just this name, in any of the three ways that a device can.

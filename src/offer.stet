@@ -1,7 +1,7 @@
 // How a device gets a name for one of its services: it probes, announces, and then defends the name
 // or gives it up.
 import random { Rng }
-import ./packet { Packet }
+import ./packet { Packet, transit }
 import ./service { Name, Service, ServiceId, Time }
 
 // When each packet of a claim is due, counted from the first: three probes and two announcements.
@@ -16,6 +16,7 @@ pub type Offer {
   pub readonly attempt: Int = 1,       // the number after the name, which isn't shown while it's 1
   pub readonly sent: PacketCount = 0,  // how much of the schedule is done
   pub readonly starts: Time = 0s,      // until then, it neither claims its name nor gives it up
+  pub readonly announced: Time = 0s,   // when the name was last announced, if it's in use
 }
   claim @attempt >= 1 and @service.name.text == numbered(@wanted, @attempt)
   claim @starts <= @service.since
@@ -72,6 +73,7 @@ pub fn Offer.next_due(self) -> Time? { @service.since + try schedule.get(@sent) 
 pub fn Offer.wake(edit self, now: Time) -> Packet? {
   claim @service == old @service and @starts == old @starts
   claim if result is not none { now >= @starts }
+  claim @announced == if result is some(:announcement(_)) { now } else { old @announced }
 
   // Only a probe that's sent counts toward the three that come before the name is used.
   claim @sent == old @sent + if result is none { 0 } else { 1 }
@@ -85,7 +87,31 @@ pub fn Offer.wake(edit self, now: Time) -> Packet? {
 
   if now < try @next_due() { return none }
   @sent += 1
-  if @is_in_use() { :announcement(@service) } else { :probe(@service) }
+  if not @is_in_use() { return :probe(@service) }
+  @announced = now
+  :announcement(@service)
+}
+
+// The name is in use, and its last announcement arrived before now.
+pub spec fn Offer.would_defend(self, now: Time) -> Bool { @is_in_use() and @announced + 5ms < now }
+
+pub spec fn Offer.has_defended(self, before: Offer, now: Time) -> Bool {
+  self == Offer { ..before, announced: now }
+}
+
+// Answers a rival. An announcement that's still on its way, or arrives just now, answers it
+// already, and repeating that would make rivals set each other off. A name that's still being
+// probed for is about to be heard anyway.
+pub fn Offer.defend(edit self, now: Time) -> Packet? {
+  claim if (old self).would_defend(now) {
+    result == :announcement(@service) and @has_defended(old self, now)
+  } else {
+    result is none and self == old self
+  }
+
+  if not @is_in_use() or now <= @announced + transit { return none }
+  @announced = now
+  :announcement(@service)
 }
 
 // The loser starts to probe for "Name (2)", then "Name (3)", and so on.
