@@ -69,7 +69,7 @@ fn power_steps(device: Int, is_late: Bool, pace: Pace, edit rng: Rng) -> Text {
 // Televisions that all want one name. Some are deaf while they probe, and some can't hear others
 // for longer, so their claims cross when a picker opens, above all if a relay answers it.
 pub fn random_rivals(seed: Int) -> Text {
-  var rng = random.new(seed), text = "end 100s\n"
+  var rng = random.new(seed), text = "end 3m\n"
   count = rng.between(2, 6)
   for device in 0..count {
     text.add("device d{device} on n\n")
