@@ -88,6 +88,41 @@ test "answers that a relay makes needless are counted as saved by another reply"
   })
 }
 
+test "each picker and each record is shown with its own service, device and lifetime"
+    with scenarios {
+  input = """
+    device phone on n unplugged
+      browses cast
+      browses audio
+    device tv on n
+      offers cast TV for 1m
+    device radio on n
+      offers audio Radio for 1m
+    device hub on n
+      relays
+    at 10s plug phone
+    end 12s
+    """
+  with_tool(() => {
+    report = run_command("- --packets", input: input).stdout
+    expect report.contains("""
+      Pickers at 12.000s
+        phone's cast picker shows 1 service
+          "TV" on tv
+        phone's audio picker shows 1 service
+          "Radio" on radio
+      """)
+
+    // The lifetime that's left is a minute, less the time since the announcement.
+    expect report.contains(` 1.860s  tv     announces cast "TV" for 60.000s`)
+    indent = " ".repeat(21)
+    expect report.contains("10.063s  hub    replies\n{indent}cast \"TV\" on tv, 51.797s left")
+    expect report.contains(
+      "11.052s  phone  asks for cast\n{indent}knows cast \"TV\" on tv, 50.808s"
+    )
+  })
+}
+
 const tv_and_phone = "device tv on n\noffers cast TV for 20s\ndevice phone on n\nbrowses cast"
 
 test "the summary leaves out a service that expires just as the run ends" with scenarios {
