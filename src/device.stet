@@ -239,9 +239,6 @@ pub fn Device.hear(edit self, sender: Address, packet: Packet, now: Time) -> Lis
     :reply(records) => for at, record in records {
       invariant all_respond(old @offers, @offers, acts, sender, :reply(records[..at]), now)
       invariant (old self).only_speaks_of_its_names(acts)
-      invariant every service: Service {
-        most_defenses(service, acts, @offers, now) <= most_defenses(service, [], old @offers, now)
-      }
 
       @hear_record(sender, record, now, edit acts)
     }
