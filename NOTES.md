@@ -6,6 +6,16 @@
   lifetime of 75m, a picker can show two services named "TV" for up to about 38.5 minutes (rule 5).
   A device could speak up when a query lists its rival, as it does for a relayed claim, which would
   cut that to about a minute. That changes the protocol, so it's left for the owner.
+- **Should a device trust a relay's reply for that long?** If a picker can hear a television but
+  never the relay, the relay's replies still make the television withhold its own. At 75m the picker
+  stays empty for about 38 minutes, which the spec allows. A device could answer anyway when the
+  same picker asks again without the service, at the cost of an answer after each lost reply.
+- **Should a relay's withheld answers count as saved?** They do, so adding a relay to a quiet home
+  doubles "answers saved" while just as many packets are sent. The alternative is to count only the
+  answers that a service's own device withholds.
+- **Should an unplugged device's replacement push it out of pickers?** It doesn't, so a picker can
+  show both under one name for a whole lifetime. A picker could keep only the one that it heard
+  last, but it would then hide a live device during a real clash.
 - **How much lifetime is "enough"?** The spec doesn't say. It's half of the service's full lifetime
   or more, as in Multicast DNS (RFC 6762, section 7.1).
 - **Who wins a name?** The spec only asks that both sides agree. The older claim wins, and then the
@@ -17,7 +27,8 @@
   reply from a relay, which is a device that answers for others from what it has overheard.
 - **Do devices notice that networks were joined?** They don't. A clash is settled when one of the
   two next speaks, which takes a query that it can't withhold its answer to. With no picker of that
-  kind on the network, that never happens. The report lists any clash that's still open.
+  kind on the network, that never happens. The report lists any clash that's still open. A device
+  that noticed a join could probe again, which would settle clashes and fill pickers in a second.
 
 ## Rules that must always hold
 1. When two devices hear each other claim one name, both pick the same winner. One keeps the name,
@@ -41,8 +52,9 @@
   own services.
 - A device waits up to 250 ms, probes three times 250 ms apart, and 250 ms later announces twice, a
   second apart.
-- Names clash only within a kind, and whatever their case. Kinds, devices and networks are matched
-  exactly.
+- Names clash only within a kind, and whatever their case, the spaces at their ends, or how an accent
+  was typed. Kinds, devices and networks are matched exactly. A word with a control character or a
+  mark that changes the direction of text is refused.
 - A loser takes "Name (2)", then "Name (3)". The number always goes after the whole chosen name, so
   "TV (2019)" becomes "TV (2019) (2)".
 - A device keeps a new name through a loss of power, but its claim then starts afresh, so it loses to
@@ -53,6 +65,9 @@
 - A picker first asks after 20 to 120 ms. The gaps then double from 1 s to 60 s. It also asks when a
   service has about 20%, 15%, 10% and 5% of its lifetime left.
 - A device that's plugged in again has new pickers, which don't know when the old ones last asked.
+  So it can ask twice within a second.
+- A device that shuts down while it's still probing says no goodbye, so a picker that knew it before
+  it was last unplugged shows it until its lifetime runs out.
 - A lifetime under 5 s is refused, since a picker that asks once a second couldn't be sure to renew it.
 - An unplugged device stays in pickers until its lifetime runs out, and a relay may answer for it
   until half is gone. A picker is empty while its own device is off.

@@ -11,7 +11,8 @@ the number of answers saved. The rules follow the ideas of Multicast DNS, but no
 
 `--seed` chooses the random waits and losses. `--packets` adds each packet, at the time that it
 arrives, and each withheld answer. `-` reads the scenario from standard input. A mistake in the
-scenario exits with 1, and a wrong option or a file that can't be read with 2.
+scenario exits with 1, a wrong option or a file that can't be read with 2, and a report that can't
+be written with 101.
 
 The first example is this scenario:
 
@@ -71,7 +72,7 @@ It prints:
 | `relays` | It also answers for other devices, from what it has overheard. |
 | `at TIME plug DEVICE` | The device gets power. |
 | `at TIME unplug DEVICE` | It loses power, and tells nobody. |
-| `at TIME shutdown DEVICE` | It says goodbye for its services, and goes off. |
+| `at TIME shutdown DEVICE` | It says goodbye for the names that it's using, and goes off. |
 | `at TIME join NETWORK NETWORK` | Two networks become one. |
 | `lose N% [from DEVICE] [to DEVICE] [between TIME and TIME]` | Each receiver misses a matching packet with this chance. |
 | `end TIME` | When the run stops. This line is required. |
@@ -89,8 +90,9 @@ reply moves to a name with a higher number, reports the renaming, says goodbye i
 in use, and has to probe again. Otherwise it keeps its name. The exception is the 10 ms after a loss
 of power, when it neither claims a name nor gives one up, so two rivals don't both lose even if one
 restarts as their packets cross. It defends a name in use against any rival, even a relayed one, by
-one announcement, unless it has sent one in the last 5 ms. Only tested: which names count as one
-name, that the new name isn't another spelling of an old one, and the new name that the report gives.
+one announcement, unless it has sent one in the last 5 ms. Only tested: which names and kinds make
+two services rivals, that the new name isn't another spelling of an old one, the new name that the
+report gives, and that a winner neither says goodbye nor reports a renaming.
 
 **2. Nothing expired.** Neither a picker's contents nor any change to them that the simulation
 reports has a copy that has expired. A copy lasts only as long as its packet says, counted from the
@@ -119,14 +121,16 @@ device keeps its pickers, and sends just the queries that they make, is only tes
 **7. The same report.** The compiler checks that parsing, the run and the report use no clock, file
 or outside random number. That a seed repeats its run is tested.
 
-The network, the parser and the report's wording are only tested.
+The network, the parser and the report's wording are only tested, and so is that the simulation
+gives each device the right packets and the right time.
 
 src/audit.tests runs random homes with losses, relays, unpluggings and lifetimes from 5s to 75m, on
-networks that may or may not be joined. It holds every event against a separate model of the rules
-and of the network: who hears each packet and when, what each picker shows, each reply and its
-deadline, the exact counts of saved answers, and rule 5's times. The model takes the network's word
-only for which packets a loss between 0% and 100% takes. src/simulation.tests comes close to each of
-rule 5's first three times. test/crowd.sh runs 100 devices that all want one name.
+networks that may or may not be joined, and homes where rivals restart as a clash is settled. It
+holds every event against a separate model of the rules and of the network: who hears each packet
+and when, what each picker shows, who gives way, the cause of each announcement and goodbye, each
+reply and its deadline, the exact counts of saved answers, and rule 5's times. The model takes the
+network's word only for which packets a loss between 0% and 100% takes. src/simulation.tests comes
+close to each of rule 5's first three times. test/crowd.sh runs 100 devices that all want one name.
 
 ## The code
 src/device.stet is one node, made of offer (names), responder (answers), picker and cache. It takes

@@ -17,7 +17,7 @@ pub type Name { pub readonly text: Text, pub readonly key: Text }
 pub fn Name.new(text: Str) -> Name { Name { text, key: unicode.name_key(text) } }
 
 // A service under one name. Every packet that mentions it carries all of this, and none of it
-// changes until the name is given up, so two rivals always compare the same facts.
+// changes until the name or the power is lost, so two rivals compare the same facts.
 pub data Service {
   id: ServiceId,
   since: Time,  // when the first probe for this name is sent
