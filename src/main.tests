@@ -163,3 +163,42 @@ test "a mistake in the scenario exits with 1, and one in the command with 2" wit
     expect run_command("lounge --seed x").exit_code == 2
   })
 }
+
+const reports = embed "golden/"
+
+fn expect_report(input: Str, file_name: Str) {
+  (_, report) = reports.first_where(file => file.0 == file_name) else panic("it's in golden/")
+  with_tool(() => {
+    expect run_command("-", input: input) == CommandResult { stdout: report.utf8_lossy() }
+  })
+}
+
+test "a picker's next query settles a clash between two services that it lists" with scenarios {
+  input = """
+    device tv on home
+      offers cast "TV" for 75m
+    device new-tv on home unplugged
+      offers cast "TV" for 75m
+    device phone on home
+      browses cast
+    at 130s plug new-tv
+    lose 100% from new-tv to tv between 130s and 133s
+    end 5m
+    """
+  expect_report(input, "listed-rivals.txt")
+}
+
+test "a listed rival that has gone draws announcements, but takes no name" with scenarios {
+  input = """
+    device tv on home
+      offers cast "TV" for 75m
+    device new-tv on home unplugged
+      offers cast "TV" for 75m
+    device phone on home
+      browses cast
+    at 20s unplug tv
+    at 40s plug new-tv
+    end 5m
+    """
+  expect_report(input, "listed-rival-gone.txt")
+}
