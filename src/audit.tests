@@ -357,9 +357,7 @@ fn Auditor.check_recovery(self, now: Time) {
       present = @services_near(address).filter(service => service.kind == kind)
       for service in present {
         expect shown.has(service) or calm < time_to_ask or now < @taken[service] + 5ms
-        for rival in present.filter(rival => is_older_rival(rival, service)) {
-          expect calm < min(service.lifetime, rival.lifetime) / 2 + time_to_ask
-        }
+        expect calm < time_to_ask or not present.any(rival => is_rival(rival, service))
       }
 
       if calm >= @time_to_recover(kind) { @check_recovered(address, kind, shown, present) }
@@ -370,8 +368,7 @@ fn Auditor.check_recovery(self, now: Time) {
 fn Auditor.time_to_recover(self, kind: Str) -> Duration {
   offered = @scenario.members.flat_map(member => member.setup.services)
   lifetimes = offered.filter_map(each => if each.kind == kind { each.lifetime } else { none })
-  longest = lifetimes.max() else 0s
-  max(longest, longest / 2 + 61s + lifetimes.size * 1s)
+  max(lifetimes.max() else 0s, 61s + lifetimes.size * 1s)
 }
 
 // The picker shows every service of the devices that it can reach, each under a name of its own.
