@@ -1,11 +1,6 @@
 # Notes
 
 ## Open questions
-- **Is half a lifetime too long for a clash to last?** A query doesn't settle a clash if it lists
-  both services with enough lifetime left, since both devices then withhold their answers. With a
-  lifetime of 75m, a picker can show two services named "TV" for up to about 38.5 minutes (rule 5).
-  A device could speak up when a query lists its rival, as it does for a relayed claim, which would
-  cut that to about a minute. That changes the protocol, so it's left for the owner.
 - **Should a device trust a relay's reply for that long?** If a picker can hear a television but
   never the relay, the relay's replies still make the television withhold its own. At 75m the picker
   stays empty for about 38 minutes, which the spec allows. A device could answer anyway when the
@@ -39,11 +34,11 @@
 5. Once packets get through again, every picker comes to show just the services that it can reach,
    each under a name of its own. Counted from the last lost packet or step of the scenario:
    - A service that has its name appears within 60.135 s.
-   - A clash is settled within half of the shorter of the two lifetimes, plus 60.135 s. The loser
-     then has to probe for a new name.
+   - A clash on a network with a picker of that kind is settled within 60.135 s, whatever the
+     lifetimes. The loser then has to probe for a new name.
    - A service whose device has gone leaves within its lifetime.
-   - All of that is over within the longest lifetime of the picker's kind or, if it's more, half of
-     that lifetime plus 61 s and a second for each service of the kind.
+   - All of that is over within the longest lifetime of the picker's kind or, if it's more, 61 s
+     and a second for each service of the kind.
 6. A picker never asks more than once a second.
 7. The same scenario and seed always give the same report.
 
@@ -77,7 +72,9 @@
   as saved, even if it had enough when the query came.
 - A device defends a name that it uses by announcing it at once, unless it did so in the last 5 ms.
   One announcement answers every rival that's heard by the time that it arrives.
-- Nobody yields a name to a relayed claim. The device announces its own, so that a live rival responds.
+- Nobody yields a name to a claim that's relayed, or listed in a query. A device that uses the name
+  defends it, so that a live rival responds. It does so however much lifetime the copy has left, and
+  even if the rival has gone. The query is answered as usual.
 - An answer is one service for one query from one device, so relays add to the number saved.
   Announcements aren't counted as answers, but one can save an answer as another reply does. An answer
   that's dropped because its name or the power was lost is neither sent nor saved.

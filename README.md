@@ -89,10 +89,11 @@ work out the same one. A device that hears a better claim in its rival's probe, 
 reply moves to a name with a higher number, reports the renaming, says goodbye if the old name was
 in use, and has to probe again. Otherwise it keeps its name. The exception is the 10 ms after a loss
 of power, when it neither claims a name nor gives one up, so two rivals don't both lose even if one
-restarts as their packets cross. It defends a name in use against any rival, even a relayed one, by
-one announcement, unless it has sent one in the last 5 ms. Only tested: which names and kinds make
-two services rivals, that the new name isn't another spelling of an old one, the new name that the
-report gives, and that a winner neither says goodbye nor reports a renaming.
+restarts as their packets cross. It defends a name in use against any rival, even one that's relayed
+or listed in a query, by one announcement, unless it has sent one in the last 5 ms. Only tested:
+which names and kinds make two services rivals, that the new name isn't another spelling of an old
+one, the new name that the report gives, and that a winner neither says goodbye nor reports a
+renaming.
 
 **2. Nothing expired.** Neither a picker's contents nor any change to them that the simulation
 reports has a copy that has expired. A copy lasts only as long as its packet says, counted from the

@@ -197,14 +197,7 @@ fn Auditor.watch_arrival(edit self, receiver: Address, delivery: Delivery) {
   match delivery.packet {
     :probe(service) => @watch_claim(receiver, service.id.device, service)
     :goodbye(service) => @devices[receiver].goodbyes.add(service)
-    :query(query) => for answer in @answers(receiver, @now) {
-      if answer.service.kind != query.kind { continue }
-      if query.known.any((_, held) => held.service == answer.service and is_half_fresh(held)) {
-        @save(receiver, :asker_knows, 1)
-      } else {
-        @devices[receiver].owed.push((answer.service, @now))
-      }
-    }
+    :query(query) => @watch_question(receiver, query)
     :announcement(_) | :reply(_) => for record in records_in(delivery.packet) {
       @watch_record(receiver, delivery.sender, record)
     }
@@ -213,8 +206,25 @@ fn Auditor.watch_arrival(edit self, receiver: Address, delivery: Delivery) {
   @drop_lapsed_debts(receiver, @now)
 }
 
-fn Auditor.watch_claim(edit self, receiver: Address, sender: Address, rival: Service) {
+// What a query lists is a challenge, but never a reason to give up a name, whoever is asking.
+fn Auditor.watch_question(edit self, receiver: Address, query: Query) {
+  for _, held in query.known { @challenge(receiver, held.service) }
+  for answer in @answers(receiver, @now) {
+    if answer.service.kind != query.kind { continue }
+    if query.known.any((_, held) => held.service == answer.service and is_half_fresh(held)) {
+      @save(receiver, :asker_knows, 1)
+    } else {
+      @devices[receiver].owed.push((answer.service, @now))
+    }
+  }
+}
+
+fn Auditor.challenge(edit self, receiver: Address, rival: Service) {
   @challenged.extend(@devices[receiver].in_use.filter(own => is_rival(rival, own)))
+}
+
+fn Auditor.watch_claim(edit self, receiver: Address, sender: Address, rival: Service) {
+  @challenge(receiver, rival)
   if rival.id.device != sender { return }
   @claims_heard.push((receiver, rival))
   @outranked.extend(@devices[receiver].probes.filter(own => is_older_rival(rival, own)))
@@ -461,7 +471,7 @@ test "so does a home where a rival restarts just as a clash is settled" (seed: I
   _ = audit(home + restart, seed)
 }
 
-test "a home where a picker's copies hide a clash" { _ = audit(homes.hidden_clash, 1) }
+test "a home where only a picker has heard both rivals" { _ = audit(homes.hidden_clash, 1) }
 
 test "a home where a device hears its own defense just after it has lost the name" {
   _ = audit(homes.late_defense, 640)

@@ -243,7 +243,10 @@ pub fn Device.hear(edit self, sender: Address, packet: Packet, now: Time) -> Lis
       @hear_record(sender, record, now, edit acts)
     }
     :goodbye(service) => @hear_goodbye(service, now)
-    :query(query) => @hear_query(query, now, edit acts)
+    :query(query) => {
+      @hear_listed_claims(query, now, edit acts)
+      @hear_query(query, now, edit acts)
+    }
   }
 
   acts
@@ -270,8 +273,8 @@ fn Device.hear_claim(edit self, rival: Service, now: Time, edit acts: List<Act>)
   }
 }
 
-// A relayed claim may be from a device that has gone, so nobody yields to one. Speaking up settles
-// the clash if the rival is still there.
+// A claim that's passed on, in a relay's reply or a picker's query, may be from a device that has
+// gone, so nobody yields to one. Speaking up settles the clash if the rival is still there.
 fn Device.hear_relayed_claim(edit self, rival: Service, now: Time, edit acts: List<Act>) {
   claim (old acts).is_prefix_of(acts)
   claim @offers.size == (old @offers).size
@@ -287,6 +290,37 @@ fn Device.hear_relayed_claim(edit self, rival: Service, now: Time, edit acts: Li
   for edit offer in @offers {
     if not offer.service.clashes_with(rival) { continue }
     if offer.defend(now) is some(packet) { acts.push(:send(packet)) }
+  }
+}
+
+// A picker that knows both rivals gives neither a reason to reply, so this is how they meet.
+fn Device.hear_listed_claims(edit self, query: Query, now: Time, edit acts: List<Act>) {
+  claim (old acts).is_prefix_of(acts)
+  claim @offers.size == (old @offers).size
+  claim every slot, before in old @offers {
+    keeps_name(before, @offers[slot], acts, has_rival(:query(query), before.service), now)
+  }
+
+  claim if @is_on { (old self).only_speaks_of_its_names(acts[(old acts).size..]) }
+  claim every service: Service {
+    most_defenses(service, acts, @offers, now) <= most_defenses(service, old acts, old @offers, now)
+  }
+
+  for _, record in query.known {
+    invariant @offers.size == (old @offers).size
+    invariant every slot, before in old @offers {
+      keeps_name(
+        before,
+        @offers[slot],
+        acts,
+        any id, listed in query.known {
+          not _rest.has(id) and before.service.clashes_with(listed.service)
+        },
+        now,
+      )
+    }
+
+    @hear_relayed_claim(record.service, now, edit acts)
   }
 }
 

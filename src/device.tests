@@ -167,3 +167,22 @@ test "a relayed claim makes a device speak up, but not yield" {
   expect device.hear(2, :reply([Record.fresh(cast(0))]), 20s) == [:send(:announcement(service))]
   expect device.services_in_use() == [service]
 }
+
+test "so do the rivals that a query lists, with one announcement, however old the copies are" {
+  var device = established(television)
+  service = device.offers[0].service
+  left = each(1ms, 100s)
+  rivals = [cast(0), cast(2, since: 19s)].map(rival => Record { service: rival, left })
+  expect device.hear(0, query("cast", rivals), 20s) == [:send(:announcement(service))]
+  expect device.hear(3, query("cast", rivals), 20005ms).is_empty()
+  expect device.services_in_use() == [service]
+
+  // The queries are still answered.
+  expect device.run(20005ms, 21s).has(:send(:reply([Record.fresh(service)])))
+}
+
+test "a listed rival draws nothing from a device that's still probing" {
+  var device = plugged_in(television)
+  expect device.hear(2, query("cast", [Record.fresh(cast(0))]), 10s).is_empty()
+  expect device.offers[0].service.name.text == "TV"
+}

@@ -23,7 +23,7 @@ spec fn has_rival(packet: Packet, own: Service) -> Bool {
   match packet {
     :probe(rival) | :announcement(rival) => own.clashes_with(rival)
     :reply(records) => any record in records { own.clashes_with(record.service) }
-    :query(query) => any record in query.known.values() { own.clashes_with(record.service) }
+    :query(query) => any _, record in query.known { own.clashes_with(record.service) }
     :goodbye(_) => false
   }
 }

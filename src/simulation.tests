@@ -141,17 +141,15 @@ test "defenses don't multiply when each television can't hear the older ones" {
 }
 
 // The next three tests come close to the times that NOTES.md gives for rule 5, and hold both sides.
-test "a clash lasts for half a lifetime and up to a minute more, if the picker knows both" (
-  seed: Int,
-) {
-  outcome = outcome_of([homes.hidden_clash], seed)
+test "a clash that outlasts one query's losses takes a minute to settle" (seed: Int) {
+  losses = "lose 100% from second to first between 183s and 183200ms\n"
+    + "lose 100% from first to second between 183s and 183200ms"
+  outcome = outcome_of([homes.hidden_clash, losses], seed)
   [_, (began, both), (settled, winner), (renamed, last)] =
     outcome.pickers else panic("the picker changes four times")
   expect both == ["TV@0", "TV@1"] and winner == ["TV@0"] and last == ["TV@0", "TV (2)@1"]
   expect began <= 131005ms
-
-  // The picker's copy of the first television dates from its announcement, at 1.75s to 2s.
-  expect 1750ms + 75m / 2 < settled <= 2s + 75m / 2 + 60140ms
+  expect 59s < settled - 183200ms <= 60135ms
   expect settled + 750ms - 5ms <= renamed <= settled + 1s
 }
 
