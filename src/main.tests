@@ -202,3 +202,48 @@ test "a listed rival that has gone draws announcements, but takes no name" with 
     """
   expect_report(input, "listed-rival-gone.txt")
 }
+
+test "a relay that sends nothing adds nothing to the answers saved" with scenarios {
+  input = """
+    device tv on home
+      offers cast "TV" for 75m
+    device hub on home
+      relays
+    device phone on home
+      browses cast
+    end 5m
+    """
+  expect_report(input, "idle-relay.txt")
+}
+
+test "what a relay spares the devices is counted, but not what it holds back itself"
+    with scenarios {
+  input = """
+    device tv on home
+      offers cast "TV" for 75m
+    device speaker on home
+      offers cast "Speaker" for 75m
+    device hub on home
+      relays
+    device phone on home unplugged
+      browses cast
+    at 10s plug phone
+    end 1m
+    """
+  expect_report(input, "relay-answers-two.txt")
+}
+
+test "a relay's answer for an unplugged device counts as sent, and none as saved" with scenarios {
+  input = """
+    device tv on home
+      offers cast "TV" for 75m
+    device hub on home
+      relays
+    device phone on home unplugged
+      browses cast
+    at 5s unplug tv
+    at 10s plug phone
+    end 1m
+    """
+  expect_report(input, "relay-answers-alone.txt")
+}
