@@ -37,9 +37,10 @@ type Auditor {
   announced: Map<Service, Time> = Map(),  // when each name was last announced
   challenged: Set<Service> = Set(),  // names in use whose device has heard a rival in this instant
   goodbyes_due: Set<Service> = Set(),
-  // This instant's saved answers: those that the rules call for, and those that devices reported.
-  savings: Map<(Address, Reason), Int> = Map(),
-  reported_savings: Map<(Address, Reason), Int> = Map(),
+  // This instant's withheld answers: those that the rules call for, and those that devices
+  // reported.
+  withheld: Map<(Address, Reason), Int> = Map(),
+  reported_withheld: Map<(Address, Reason), Int> = Map(),
   totals: Summary = Summary {},  // what the report should add up to
   calm_since: Time = 0s,         // the last step or lost packet
   now: Time = 0s,
@@ -109,9 +110,11 @@ fn Auditor.check_debts(self, now: Time) {
   }
 }
 
-fn Auditor.save(edit self, address: Address, reason: Reason, count: Int) {
+// Every withheld answer is checked, but only those of the service's own device count as saved.
+fn Auditor.withhold(edit self, address: Address, reason: Reason, service: Service, count: Int) {
   if count == 0 { return }
-  @savings.get_or_insert((address, reason), 0) += count
+  @withheld.get_or_insert((address, reason), 0) += count
+  if service.id.device != address { return }
   match reason {
     :asker_knows => @totals.saved_by_asker += count
     :other_reply => @totals.saved_by_reply += count
@@ -148,8 +151,8 @@ fn Auditor.watch(edit self, instant: Instant) {
   @now = instant.now
   @claims_heard.clear()
   @challenged.clear()
-  @savings.clear()
-  @reported_savings.clear()
+  @withheld.clear()
+  @reported_withheld.clear()
   for address in 0..@devices.size { @drop_lapsed_debts(address, @now) }
   for event in instant.events {
     match event {
@@ -180,7 +183,7 @@ fn Auditor.watch(edit self, instant: Instant) {
   }
 
   expect @outranked.is_empty() and @goodbyes_due.is_empty()
-  expect @reported_savings == @savings
+  expect @reported_withheld == @withheld
 }
 
 fn Auditor.watch_step(edit self, action: Action) {
@@ -212,7 +215,7 @@ fn Auditor.watch_question(edit self, receiver: Address, query: Query) {
   for answer in @answers(receiver, @now) {
     if answer.service.kind != query.kind { continue }
     if query.known.any((_, held) => held.service == answer.service and is_half_fresh(held)) {
-      @save(receiver, :asker_knows, 1)
+      @withhold(receiver, :asker_knows, answer.service, 1)
     } else {
       @devices[receiver].owed.push((answer.service, @now))
     }
@@ -242,7 +245,9 @@ fn Auditor.watch_record(edit self, receiver: Address, sender: Address, record: R
 
   edit expires = device.expiries.get_or_insert(record.service, 0s)
   expires = max(expires, @now - 5ms + record.left)
-  if is_half_fresh(record) { @save(receiver, :other_reply, device.settle(record.service)) }
+  if is_half_fresh(record) {
+    @withhold(receiver, :other_reply, record.service, device.settle(record.service))
+  }
 }
 
 // Returns how many askers were waiting for the service.
@@ -268,7 +273,7 @@ fn Auditor.watch_act(edit self, address: Address, act: Act) {
       @taken[service] = @now
     }
     :rename(renaming) => @watch_renaming(address, renaming)
-    :withhold(reason, count) => @reported_savings.get_or_insert((address, reason), 0) += count
+    :withhold(reason, count) => @reported_withheld.get_or_insert((address, reason), 0) += count
   }
 }
 
@@ -334,13 +339,13 @@ fn Auditor.watch_query(edit self, address: Address, query: Query) {
   expect query.known == Map.of(known, record => (record.service.id, record))
 }
 
-// A reply has all that's owed, and nothing else. Each asker after the first is an answer saved.
+// A reply has all that's owed, and nothing else. Each asker after the first is an answer withheld.
 fn Auditor.watch_reply(edit self, address: Address, records: [Record]) {
   expect not records.is_empty()
   for record in records {
     asker_count = @devices[address].settle(record.service)
     expect asker_count > 0
-    @save(address, :other_reply, asker_count - 1)
+    @withhold(address, :other_reply, record.service, asker_count - 1)
     @totals.answers_sent += 1
   }
 

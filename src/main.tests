@@ -1,5 +1,6 @@
 // These tests run the real main on a simulated machine.
 import server/scenarios { CommandResult, run_command }
+import ./homes
 
 const lounge = """
   device tv on lounge
@@ -246,4 +247,38 @@ test "a relay's answer for an unplugged device counts as sent, and none as saved
     end 1m
     """
   expect_report(input, "relay-answers-alone.txt")
+}
+
+type FewDevices = Int where 1 <= it <= 4
+
+// The pickers hear every announcement, so the relays never have anything to say.
+test "any number of idle relays leave the whole report as it was" (
+  seed: Int,
+  tv_count: FewDevices,
+  relay_count: FewDevices,
+) with scenarios {
+  var home = "end 5m\ndevice phone on n\nbrowses cast\n", relays = ""
+  for at in 0..tv_count { home.add("device tv{at} on n\noffers cast TV{at} for 75m\n") }
+  for at in 0..relay_count { relays.add("device hub{at} on n\nrelays\n") }
+  with_tool(() => {
+    command = "- --packets --seed={seed}"
+    expect run_command(command, input: home + relays) == run_command(command, input: home)
+  })
+}
+
+fn number_after(label: Str, text: Str) -> Int {
+  (_, some(rest)) = text.cut_text(label) else panic("the text has that label")
+  rest.words().first()?.to_int() else panic("a number follows it")
+}
+
+test "the withheld answers in --packets add up to the totals" (seed: Int) with scenarios {
+  set_time_limit(120s)
+  with_tool(() => {
+    report = run_command("- --packets", input: homes.random_home(:quick, seed)).stdout
+    for reason in ["the asker's copy", "another reply"] {
+      lines = report.lines().filter(line => line.contains(": {reason} had enough"))
+      counts = lines.map(line => number_after("withholds ", line))
+      expect not counts.has(0) and counts.sum() == number_after("by {reason}", report)
+    }
+  })
 }
