@@ -5,9 +5,6 @@
   never the relay, the relay's replies still make the television withhold its own. At 75m the picker
   stays empty for about 38 minutes, which the spec allows. A device could answer anyway when the
   same picker asks again without the service, at the cost of an answer after each lost reply.
-- **Should a relay's withheld answers count as saved?** They do, so adding a relay to a quiet home
-  doubles "answers saved" while just as many packets are sent. The alternative is to count only the
-  answers that a service's own device withholds.
 - **Should an unplugged device's replacement push it out of pickers?** It doesn't, so a picker can
   show both under one name for a whole lifetime. A picker could keep only the one that it heard
   last, but it would then hide a live device during a real clash.
@@ -68,15 +65,17 @@
   until half is gone. A picker is empty while its own device is off.
 - A device replies within 20 to 120 ms, and a relay within 14 ms, so that one packet of the relay's
   saves everyone else's.
-- A relay's copy with under half of its lifetime left isn't an answer: it's neither sent nor counted
-  as saved, even if it had enough when the query came.
+- A relay's copy with under half of its lifetime left isn't an answer: it isn't sent, even if it
+  had enough when the query came.
 - A device defends a name that it uses by announcing it at once, unless it did so in the last 5 ms.
   One announcement answers every rival that's heard by the time that it arrives.
 - Nobody yields a name to a claim that's relayed, or listed in a query. A device that uses the name
   defends it, so that a live rival responds. It does so however much lifetime the copy has left, and
   even if the rival has gone. The query is answered as usual.
-- An answer is one service for one query from one device, so relays add to the number saved.
-  Announcements aren't counted as answers, but one can save an answer as another reply does. An answer
+- An answer is one service for one query from one device. It's saved only when the service's own
+  device withholds it, for either reason, or lets one reply serve several askers. What a relay holds
+  back for other devices isn't counted, and has no "withholds" line, but what it sends counts as sent.
+- Announcements aren't counted as answers, but one can save an answer as another reply does. An answer
   that's dropped because its name or the power was lost is neither sent nor saved.
 - Steps at the same time happen in the order written, before that instant's packets. Plugging in a
   device that's on, or turning off one that's off, is a mistake in the scenario. Joining networks

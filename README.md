@@ -10,9 +10,9 @@ the number of answers saved. The rules follow the ideas of Multicast DNS, but no
     tmp/main examples/two-floors.txt --seed 7 --packets
 
 `--seed` chooses the random waits and losses. `--packets` adds each packet, at the time that it
-arrives, and each withheld answer. `-` reads the scenario from standard input. A mistake in the
-scenario exits with 1, a wrong option or a file that can't be read with 2, and a report that can't
-be written with 101.
+arrives, and each saved answer, which is one that the service's own device withholds. `-` reads the
+scenario from standard input. A mistake in the scenario exits with 1, a wrong option or a file that
+can't be read with 2, and a report that can't be written with 101.
 
 The first example is this scenario:
 
@@ -129,9 +129,10 @@ src/audit.tests runs random homes with losses, relays, unpluggings and lifetimes
 networks that may or may not be joined, and homes where rivals restart as a clash is settled. It
 holds every event against a separate model of the rules and of the network: who hears each packet
 and when, what each picker shows, who gives way, the cause of each announcement and goodbye, each
-reply and its deadline, the exact counts of saved answers, and rule 5's times. The model takes the
-network's word only for which packets a loss between 0% and 100% takes. src/simulation.tests comes
-close to each of rule 5's first three times. test/crowd.sh runs 100 devices that all want one name.
+reply and its deadline, each withheld answer (a relay's uncounted ones too), the totals, and rule
+5's times. The model takes the network's word only for which packets a loss between 0% and 100%
+takes. src/simulation.tests comes close to each of rule 5's first three times. test/crowd.sh runs
+100 devices that all want one name.
 
 ## The code
 src/device.stet is one node, made of offer (names), responder (answers), picker and cache. It takes

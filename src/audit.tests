@@ -39,8 +39,8 @@ type Auditor {
   goodbyes_due: Set<Service> = Set(),
   // This instant's withheld answers: those that the rules call for, and those that devices
   // reported.
-  withheld: Map<(Address, Reason), Int> = Map(),
-  reported_withheld: Map<(Address, Reason), Int> = Map(),
+  withheld: Map<(Address, Reason, ServiceId), Int> = Map(),
+  reported_withheld: Map<(Address, Reason, ServiceId), Int> = Map(),
   totals: Summary = Summary {},  // what the report should add up to
   calm_since: Time = 0s,         // the last step or lost packet
   now: Time = 0s,
@@ -113,7 +113,7 @@ fn Auditor.check_debts(self, now: Time) {
 // Every withheld answer is checked, but only those of the service's own device count as saved.
 fn Auditor.withhold(edit self, address: Address, reason: Reason, service: Service, count: Int) {
   if count == 0 { return }
-  @withheld.get_or_insert((address, reason), 0) += count
+  @withheld.get_or_insert((address, reason, service.id), 0) += count
   if service.id.device != address { return }
   match reason {
     :asker_knows => @totals.saved_by_asker += count
@@ -273,7 +273,7 @@ fn Auditor.watch_act(edit self, address: Address, act: Act) {
       @taken[service] = @now
     }
     :rename(renaming) => @watch_renaming(address, renaming)
-    :withhold(reason, count) => @reported_withheld.get_or_insert((address, reason), 0) += count
+    :withhold(reason, ids) => for id in ids { @reported_withheld.increment((address, reason, id)) }
   }
 }
 

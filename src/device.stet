@@ -33,7 +33,13 @@ pub type Act =
   | send(Packet)
   | take_name(Service)
   | rename(Renaming)
-  | withhold(Reason, Int)  // with the number of answers
+  | withhold(Reason, List<ServiceId>)  // a service is here once for each answer
+
+// How many of the answers that a device withheld count as saved. What a relay holds back for
+// another device doesn't, or each relay would count the same answer again.
+pub fn count_saved(address: Address, withheld: [ServiceId]) -> Int {
+  withheld.count(id => id.device == address)
+}
 
 pub type Device {
   address: Address,
@@ -189,7 +195,7 @@ fn Device.reply(edit self, now: Time, edit acts: List<Act>) {
 
   reply = @responder.reply(@answers(now))
   if not reply.records.is_empty() { acts.push(:send(:reply(reply.records))) }
-  note_withheld(:other_reply, reply.shared_count, edit acts)
+  note_withheld(:other_reply, reply.shared, edit acts)
 }
 
 pub fn Device.hear(edit self, sender: Address, packet: Packet, now: Time) -> List<Act> {
@@ -350,10 +356,10 @@ fn Device.hear_record(edit self, sender: Address, record: Record, now: Time, edi
     @hear_relayed_claim(record.service, now, edit acts)
   }
 
-  // An answer that couldn't have been sent isn't saved. Ask before this record renews the copy.
+  // An answer that couldn't have been sent isn't withheld. Ask before this record renews the copy.
   dropped_count = @responder.overhear(record)
   if dropped_count > 0 and @can_answer_for(record.service, now) {
-    note_withheld(:other_reply, dropped_count, edit acts)
+    note_withheld(:other_reply, List.filled(dropped_count, record.service.id), edit acts)
   }
 
   if @relays_for(record.service) { @overheard.hear(record, now) }
@@ -381,6 +387,6 @@ fn Device.hear_query(edit self, query: Query, now: Time, edit acts: List<Act>) {
   note_withheld(:asker_knows, @responder.hear_query(answers, query.known, due), edit acts)
 }
 
-fn note_withheld(reason: Reason, count: Int, edit acts: List<Act>) {
-  if count > 0 { acts.push(:withhold(reason, count)) }
+fn note_withheld(reason: Reason, take withheld: List<ServiceId>, edit acts: List<Act>) {
+  if not withheld.is_empty() { acts.push(:withhold(reason, withheld)) }
 }

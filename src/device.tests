@@ -50,11 +50,12 @@ test "a device answers only for its own kind, and only once its probing is over"
 test "each withheld answer is reported with its reason" {
   var device = established(television)
   record = Record.fresh(device.offers[0].service)
-  expect device.hear(0, query("cast", [record]), 20s) == [:withhold(:asker_knows, 1)]
+  id = record.service.id
+  expect device.hear(0, query("cast", [record]), 20s) == [:withhold(:asker_knows, [id])]
   expect device.next_due(20s) is none
 
   for _ in 0..3 { _ = device.hear(0, query("cast"), 30s) }
-  expect device.run(30s, 31s) == [:send(:reply([record])), :withhold(:other_reply, 2)]
+  expect device.run(30s, 31s) == [:send(:reply([record])), :withhold(:other_reply, [id, id])]
 }
 
 test "a name is defended against a later claim in any kind of packet" {
@@ -139,14 +140,14 @@ test "a relay doesn't answer for a service that has said goodbye" {
   expect relay.run(11s, 12s).is_empty()
 }
 
-test "a relay's answer isn't counted as saved if its copy grew too old while it waited" {
+test "a relay's answer lapses, and isn't withheld, if its copy grew too old while it waited" {
   var relay = plugged_in(Setup { is_relay: true })
   _ = relay.hear(0, :announcement(cast(0)), 10005ms)
   _ = relay.hear(2, query("cast"), 59995ms)
   expect relay.next_due(59995ms) is not none
 
   var sooner = copy relay
-  expect sooner.hear(0, :announcement(cast(0)), 59995ms) == [:withhold(:other_reply, 1)]
+  expect sooner.hear(0, :announcement(cast(0)), 59995ms) == [:withhold(:other_reply, [cast(0).id])]
   expect relay.hear(0, :announcement(cast(0)), 59996ms).is_empty()
   expect relay.next_due(59996ms) is none
 }
@@ -157,7 +158,7 @@ test "a relay's reply saves an answer only if it has enough lifetime left" {
   _ = device.hear(0, query("cast"), 20s)
   expect device.hear(2, :reply([Record { service, left: 49s }]), 20010ms).is_empty()
   expect device.hear(2, :reply([Record { service, left: 51s }]), 20010ms)
-    == [:withhold(:other_reply, 1)]
+    == [:withhold(:other_reply, [service.id])]
   expect device.next_due(20010ms) is none
 }
 

@@ -12,7 +12,7 @@ import ./timeline { Timeline }
 data Options {
   scenario: cli.FileOrDash,
   seed: Int = 1,  // chooses the random waits and the lost packets
-  packets: Bool,  // also show every packet, and every answer that's withheld
+  packets: Bool,  // also show every packet, and every answer that's saved
 }
 
 Options is cli.Cli { scenario as "SCENARIO", seed as "--seed N" }

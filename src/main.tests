@@ -282,3 +282,13 @@ test "the withheld answers in --packets add up to the totals" (seed: Int) with s
     }
   })
 }
+
+test "a relay's own services count as anyone's do" with scenarios {
+  input = "{tv_and_phone}\ndevice hub on n\nrelays\noffers cast Hub for 20s\nend 2s"
+  with_tool(() => {
+    report = run_command("- --packets", input: input).stdout
+    expect report.contains("tv     withholds 1 answer:")
+    expect report.contains("hub    withholds 1 answer:")
+    expect number_after("answers saved", report) == 2
+  })
+}

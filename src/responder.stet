@@ -30,8 +30,8 @@ pub type Responder {
   pub readonly due: Time,            // when they're to be sent, if any are owed
 }
 
-// `shared_count` is how many answers were saved because several askers wanted the same record.
-pub data Reply { records: List<Record>, shared_count: Int }
+// `shared` has a record's service once for each asker after the first that wanted it.
+pub data Reply { records: List<Record>, shared: List<ServiceId> }
 
 pub fn Responder.new() -> Responder { Responder { owed: [], due: 0s } }
 
@@ -39,26 +39,30 @@ pub fn Responder.next_due(self) -> Time? {
   if @owed.is_empty() { none } else { @due }
 }
 
-// Takes on the answers that the asker lacks, and returns how many it withheld. They're sent at
+// Takes on the answers that the asker lacks, and returns those that it withheld. They're sent at
 // `due`, or with a reply that's already waiting.
 pub fn Responder.hear_query(
   edit self,
   answers: [Service],
   known: Map<ServiceId, Record>,
   due: Time,
-) -> Int {
+) -> List<ServiceId> {
   claim every service in answers { @owed.has(service) or is_listed(known, service) }
   claim @owed == old @owed + answers.filter(service => not is_listed(known, service))
-  claim result == answers.count(service => is_listed(known, service))
+  claim result == answers.filter(service => is_listed(known, service)).map(service => service.id)
   claim @due == if (old @owed).is_empty() { due } else { old @due }
 
   if @owed.is_empty() { @due = due }
-  needed = answers.filter(service => {
-    not (known.get(service.id) is some(record) and covers(record, service))
-  })
+  var withheld = List<ServiceId>()
+  for service in answers {
+    if known.get(service.id) is some(record) and covers(record, service) {
+      withheld.push(service.id)
+    } else {
+      @owed.push(service)
+    }
+  }
 
-  @owed.extend(needed)
-  answers.size - needed.size
+  withheld
 }
 
 // Withholds the answers that this record makes needless, and returns how many. A reply from before
@@ -84,7 +88,10 @@ pub fn Responder.reply(edit self, answers: [Record]) -> Reply {
   claim @owed.is_empty()
 
   records = answers.filter(record => @owed.has(record.service))
-  served_count = @owed.count(service => records.any(record => record.service == service))
+  shared = records.flat_map(record => {
+    List.filled(@owed.count(service => service == record.service) - 1, record.service.id)
+  })
+
   @owed.clear()
-  Reply { shared_count: served_count - records.size, records }
+  Reply { records, shared }
 }

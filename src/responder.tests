@@ -6,7 +6,7 @@ fn listing(records: [Record]) -> Map<ServiceId, Record> {
 
 fn withheld_for(record: Record) -> Int {
   var responder = Responder()
-  responder.hear_query([cast(0)], listing([record]), 1s)
+  responder.hear_query([cast(0)], listing([record]), 1s).size
 }
 
 test "the asker's copy needs half of its lifetime left on arrival" {
@@ -22,7 +22,7 @@ test "a copy of a rival's claim, or of an earlier one, is no reason to withhold"
 
 test "another reply needs half of its lifetime left too" {
   var responder = Responder()
-  expect responder.hear_query([cast(0)], Map(), 1s) == 0
+  expect responder.hear_query([cast(0)], Map(), 1s).is_empty()
   expect responder.overhear(Record { service: cast(0), left: 50s }) == 0
   expect responder.overhear(Record.fresh(cast(1))) == 0
   expect responder.next_due() == 1s
@@ -36,12 +36,12 @@ test "one reply serves every asker, at the first one's time" {
   for due in [2s, 3s, 1s] { _ = responder.hear_query([cast(0)], Map(), due) }
   expect responder.next_due() == 2s
   expect responder.reply([Record.fresh(cast(0)), Record.fresh(cast(1))])
-    == Reply { records: [Record.fresh(cast(0))], shared_count: 2 }
+    == Reply { records: [Record.fresh(cast(0))], shared: [cast(0).id, cast(0).id] }
   expect responder.next_due() is none
 }
 
 test "a name that's lost before the reply is neither sent nor counted as saved" {
   var responder = Responder()
   for due in [1s, 2s] { _ = responder.hear_query([cast(0)], Map(), due) }
-  expect responder.reply([]) == Reply { records: [], shared_count: 0 }
+  expect responder.reply([]) == Reply { records: [], shared: [] }
 }

@@ -1,7 +1,7 @@
 // Adds up a run, for the last part of the report.
 import unicode
-import ./device { Act, Renaming }
-import ./service { Time }
+import ./device { Act, Renaming, count_saved }
+import ./service { Address, Time }
 import ./simulation { Instant, Simulation }
 import ./timeline { count_services, describe_entry, label, seconds }
 
@@ -17,22 +17,22 @@ pub data Summary {
 pub fn Summary.add(edit self, instant: Instant) {
   for event in instant.events {
     match event {
-      :act(_, act) => @add_act(act, instant.now)
+      :act(address, act) => @add_act(address, act, instant.now)
       :arrival(delivery) => @packets_missed += delivery.missed_by.size
       :step(_) | :picker(_) => {}
     }
   }
 }
 
-fn Summary.add_act(edit self, act: Act, now: Time) {
+fn Summary.add_act(edit self, address: Address, act: Act, now: Time) {
   match act {
     :send(packet) => {
       @packets_sent += 1
       if packet is :reply(records) { @answers_sent += records.size }
     }
     :rename(renaming) => @renamings.push((now, renaming))
-    :withhold(:asker_knows, count) => @saved_by_asker += count
-    :withhold(:other_reply, count) => @saved_by_reply += count
+    :withhold(:asker_knows, withheld) => @saved_by_asker += count_saved(address, withheld)
+    :withhold(:other_reply, withheld) => @saved_by_reply += count_saved(address, withheld)
     :take_name(_) => {}
   }
 }

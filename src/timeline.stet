@@ -1,7 +1,7 @@
 // Words the events of a run, for the first part of the report.
 import unicode
 import ./cache { Entry }
-import ./device { Act }
+import ./device { Act, count_saved }
 import ./network { Delivery }
 import ./packet { Packet, Record }
 import ./scenario { Action, Scenario }
@@ -24,7 +24,7 @@ pub fn Timeline.describe(self, instant: Instant) -> Text {
   for event in instant.events {
     row = match event {
       :step(action) => @describe_step(action)
-      :act(address, act) => (@name(address), @describe_act(act) else continue)
+      :act(address, act) => (@name(address), @describe_act(address, act) else continue)
       :picker(change) => (@name(change.device), @describe_change(change, instant.now))
       :arrival(delivery) if @shows_packets => (@name(delivery.sender), @describe_delivery(delivery))
       :arrival(_) => continue
@@ -56,14 +56,16 @@ fn Timeline.describe_step(self, action: Action) -> (Text, Text) {
   }
 }
 
-fn Timeline.describe_act(self, act: Act) -> Text? {
+fn Timeline.describe_act(self, address: Address, act: Act) -> Text? {
   match act {
     :take_name(service) => "offers {label(service)}"
     :rename(renaming) => {
       winner = @name(renaming.winner)
       "renames {label(renaming.given_up)} to \"{renaming.new_name}\", yielding to {winner}"
     }
-    :withhold(reason, count) if @shows_packets => {
+    :withhold(reason, withheld) if @shows_packets => {
+      count = count_saved(address, withheld)
+      if count == 0 { return none }
       "withholds {count.with_noun("answer", "answers")}: {reason.explanation}"
     }
     :withhold(_, _) | :send(_) => none  // A packet is shown when it arrives.
