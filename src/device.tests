@@ -187,3 +187,12 @@ test "a listed rival draws nothing from a device that's still probing" {
   expect device.hear(2, query("cast", [Record.fresh(cast(0))]), 10s).is_empty()
   expect device.offers[0].service.name.text == "TV"
 }
+
+// A picker that's plugged in again can ask twice before the reply is due.
+test "one reply from a relay doesn't stand in for two queries from one device" {
+  var device = established(television)
+  record = Record.fresh(device.offers[0].service)
+  for _ in 0..2 { _ = device.hear(0, query("cast"), 20s) }
+  expect device.hear(2, :reply([record]), 20010ms) == [:withhold(:other_reply, [record.service.id])]
+  expect device.run(20010ms, 21s) == [:send(:reply([record]))]
+}

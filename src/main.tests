@@ -292,3 +292,36 @@ test "a relay's own services count as anyone's do" with scenarios {
     expect number_after("answers saved", report) == 2
   })
 }
+
+test "a picker that never hears the relay fills on its second query" with scenarios {
+  input = """
+    device tv on home
+      offers cast "TV" for 75m
+    device hub on home
+      relays
+    device phone on home unplugged
+      browses cast
+    at 10s plug phone
+    lose 100% from hub to phone
+    end 5m
+    """
+  expect_report(input, "unheard-relay.txt")
+}
+
+test "another asker's query doesn't use up that second chance" with scenarios {
+  input = """
+    device tv on home
+      offers cast "TV" for 75m
+    device hub on home
+      relays
+    device phone on home unplugged
+      browses cast
+    device tablet on home unplugged
+      browses cast
+    at 10s plug phone
+    at 10.5s plug tablet
+    lose 100% from hub to phone
+    end 20s
+    """
+  expect_report(input, "unheard-relay-two-askers.txt")
+}
