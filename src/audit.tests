@@ -12,6 +12,15 @@ import ./simulation { Instant, Simulation }
 import ./summary { Summary }
 import ./wiring { Wiring }
 
+// An answer that a device has yet to give.
+data Wanted {
+  service: Service,
+  asker: Address,
+  query_number: Int,  // among those of its kind that the device has heard from this asker
+  asked: Time,
+  is_second_chance: Bool,
+}
+
 // What the auditor knows of one device, since it was last plugged in.
 data Watched {
   plugged_in: Time = 0s,
@@ -21,7 +30,12 @@ data Watched {
   last_asked: Map<Text, Time> = Map(),  // by kind
   probes: List<Service> = [],
   in_use: List<Service> = [],
-  owed: List<(Service, Time)> = [],  // each with when it was asked for
+  owed: List<Wanted> = [],
+  query_counts: Map<(Address, Text), Int> = Map(),  // by asker and kind
+  // Its own answers that it has left to a relay, each with the number of the query that wanted it.
+  left_to_relay: Set<(Address, Service, Int)> = Set(),
+  // The number of the query that was next to come when it last left an answer to a relay.
+  second_chances: Map<(Address, Service), Int> = Map(),
 }
 
 type Auditor {
@@ -96,16 +110,16 @@ fn Auditor.answers(self, address: Address, now: Time) -> List<Record> {
 fn Auditor.drop_lapsed_debts(edit self, address: Address, now: Time) {
   if @devices[address].owed.is_empty() { return }
   answers = @answers(address, now)
-  @devices[address].owed.retain(debt => answers.any(answer => answer.service == debt.0))
+  @devices[address].owed.retain(debt => answers.any(answer => answer.service == debt.service))
 }
 
 fn Auditor.check_debts(self, now: Time) {
   for address, device in @devices {
     longest_wait = if @scenario.members[address].setup.is_relay { 14ms } else { 120ms }
-    for (service, asked) in device.owed {
-      deadline = asked + longest_wait
+    for debt in device.owed {
+      deadline = debt.asked + longest_wait
       if now <= deadline { continue }
-      expect not @answers(address, deadline).any(answer => answer.service == service)
+      expect not @answers(address, deadline).any(answer => answer.service == debt.service)
     }
   }
 }
@@ -200,7 +214,7 @@ fn Auditor.watch_arrival(edit self, receiver: Address, delivery: Delivery) {
   match delivery.packet {
     :probe(service) => @watch_claim(receiver, service.id.device, service)
     :goodbye(service) => @devices[receiver].goodbyes.add(service)
-    :query(query) => @watch_question(receiver, query)
+    :query(query) => @watch_question(receiver, delivery.sender, query)
     :announcement(_) | :reply(_) => for record in records_in(delivery.packet) {
       @watch_record(receiver, delivery.sender, record)
     }
@@ -210,16 +224,26 @@ fn Auditor.watch_arrival(edit self, receiver: Address, delivery: Delivery) {
 }
 
 // What a query lists is a challenge, but never a reason to give up a name, whoever is asking.
-fn Auditor.watch_question(edit self, receiver: Address, query: Query) {
+fn Auditor.watch_question(edit self, receiver: Address, asker: Address, query: Query) {
+  @devices[receiver].query_counts.increment((asker, query.kind))
   for _, held in query.known { @challenge(receiver, held.service) }
   for answer in @answers(receiver, @now) {
     if answer.service.kind != query.kind { continue }
     if query.known.any((_, held) => held.service == answer.service and is_half_fresh(held)) {
       @withhold(receiver, :asker_knows, answer.service, 1)
     } else {
-      @devices[receiver].owed.push((answer.service, @now))
+      @devices[receiver].owe(asker, answer.service, @now)
     }
   }
+}
+
+fn Watched.owe(edit self, asker: Address, service: Service, now: Time) {
+  query_number = @query_counts[(asker, service.kind)]
+  is_second_chance = @second_chances.get((asker, service)) == query_number
+    or @owed.any(
+      debt => debt.asker == asker and debt.service == service and not debt.is_second_chance
+    )
+  @owed.push(Wanted { service, asker, query_number, asked: now, is_second_chance })
 }
 
 fn Auditor.challenge(edit self, receiver: Address, rival: Service) {
@@ -239,21 +263,40 @@ fn Auditor.watch_record(edit self, receiver: Address, sender: Address, record: R
   if record.service.id.device == sender {
     // The name is lost here, so a later record of the same packet has no answer to save.
     device.owed.retain(debt => {
-      debt.0.id.device != receiver or not is_older_rival(record.service, debt.0)
+      debt.service.id.device != receiver or not is_older_rival(record.service, debt.service)
     })
   }
 
   edit expires = device.expiries.get_or_insert(record.service, 0s)
   expires = max(expires, @now - 5ms + record.left)
-  if is_half_fresh(record) {
-    @withhold(receiver, :other_reply, record.service, device.settle(record.service))
+  if not is_half_fresh(record) { return }
+  count = if record.service.id.device == receiver and sender != receiver {
+    device.leave_to_relay(record.service)
+  } else {
+    device.settle(record.service)
   }
+
+  @withhold(receiver, :other_reply, record.service, count)
+}
+
+// Returns how many askers the device leaves to a relay that has answered for its own service.
+fn Watched.leave_to_relay(edit self, service: Service) -> Int {
+  left = @owed.filter(debt => debt.service == service and not debt.is_second_chance)
+  for debt in left {
+    // Whatever the rule, this mustn't happen to two queries running.
+    expect not @left_to_relay.has((debt.asker, service, debt.query_number - 1))
+    @left_to_relay.add((debt.asker, service, debt.query_number))
+    @second_chances[(debt.asker, service)] = @query_counts[(debt.asker, service.kind)] + 1
+  }
+
+  @owed.retain(debt => not left.has(debt))
+  left.size
 }
 
 // Returns how many askers were waiting for the service.
 fn Watched.settle(edit self, service: Service) -> Int {
-  count = @owed.count(debt => debt.0 == service)
-  @owed.retain(debt => debt.0 != service)
+  count = @owed.count(debt => debt.service == service)
+  @owed.retain(debt => debt.service != service)
   count
 }
 
@@ -474,6 +517,11 @@ test "so does a home where a rival restarts just as a clash is settled" (seed: I
   (at, renaming) = rng.choice(audit(home, seed)) else panic("all of its services want one name")
   restart = homes.random_restart([renaming.winner, renaming.given_up.id.device], at, edit rng)
   _ = audit(home + restart, seed)
+}
+
+test "so does a home whose pickers seldom hear its relays" (seed: Int) {
+  set_time_limit(120s)
+  _ = audit(homes.random_unheard_relays(seed), seed)
 }
 
 test "a home where only a picker has heard both rivals" { _ = audit(homes.hidden_clash, 1) }

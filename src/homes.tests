@@ -99,6 +99,38 @@ pub fn random_restart(devices: [Address], around: Time, edit rng: Rng) -> Text {
   text
 }
 
+// Several askers that keep needing answers, since they miss most of what the relays say. Some
+// restart so fast that two of their queries are waiting at once, of which a relay hears only one.
+pub fn random_unheard_relays(seed: Int) -> Text {
+  var rng = random.new(seed), text = "end 2m\n"
+  host_count = rng.between(2, 4)
+  for host in 0..host_count {
+    text.add("device d{host} on n\n")
+    if host == 0 or rng.chance(0.3) { text.add("relays\n") }
+    for _ in 0..rng.below(3) {
+      kind = pick(edit rng, ["cast", "cast", "audio"])
+      text.add("offers {kind} {pick(edit rng, ["TV", "Den"])} for 30s\n")
+    }
+
+    text.add(power_steps(host, false, :quick, edit rng))
+  }
+
+  for phone in 0..rng.between(1, 3) {
+    text.add("device p{phone} on n\nbrowses cast\n")
+    if rng.chance(0.5) { text.add("browses audio\n") }
+    var at = 3000
+    for _ in 0..12 {
+      at += if rng.chance(0.6) { rng.between(40, 130) } else { rng.below(3000) }
+      text.add("at {at}ms unplug p{phone}\nat {at}ms plug p{phone}\n")
+    }
+
+    text.add("lose {pick(edit rng, ["60", "100"])}% from d0 to p{phone} between 0s and 40s\n")
+    text.add("lose {pick(edit rng, ["0", "50"])}% from p{phone} to d0 between 0s and 40s\n")
+  }
+
+  text + "lose {pick(edit rng, ["0", "20"])}% between 0s and 40s\n"
+}
+
 // The first television misses the second's probes and announcements, but the picker hears both.
 pub const hidden_clash = """
   device first on lounge

@@ -103,6 +103,27 @@ test "a relay doesn't keep an unplugged service alive" (seed: Int) {
   expect outcome.pickers is [(_, ["TV@0"]), (removed, [])] and 21750ms <= removed < 22s
 }
 
+type FewDevices = Int where 1 <= it <= 4
+
+// The second query is a second after the first, and each may wait for 120 ms.
+test "pickers that hear no relay fill by their second query, and stay full" (
+  seed: Int,
+  lifetime: LifetimeSeconds,
+  relay_count: FewDevices,
+  phone_count: FewDevices,
+) {
+  var home = "device tv on n\noffers cast TV for {lifetime}s\nend 6m\n"
+  for at in 0..relay_count { home.add("device hub{at} on n\nrelays\n") }
+  for at in 0..phone_count {
+    home.add("device phone{at} on n unplugged\nbrowses cast\nat 3s plug phone{at}\n")
+    for relay in 0..relay_count { home.add("lose 100% from hub{relay} to phone{at}\n") }
+  }
+
+  changes = outcome_of([home], seed).pickers
+  expect changes.size == phone_count
+  for (at, names) in changes { expect names == ["TV@0"] and at <= 3s + 1250ms }
+}
+
 test "relays don't hide a clash after a join" (seed: Int) {
   lounge = "device a on lounge\noffers cast TV for 1h\ndevice r1 on lounge\nrelays"
   loft = "device b on loft\noffers cast TV for 1h\ndevice r2 on loft\nrelays"
