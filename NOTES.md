@@ -1,10 +1,10 @@
 # Notes
 
 ## Open questions
-- **Should a device trust a relay's reply for that long?** If a picker can hear a television but
-  never the relay, the relay's replies still make the television withhold its own. At 75m the picker
-  stays empty for about 38 minutes, which the spec allows. A device could answer anyway when the
-  same picker asks again without the service, at the cost of an answer after each lost reply.
+- **What if two queries from one device are waiting when a relay replies?** That takes a picker that
+  restarts within 120 ms of asking. Nothing had been withheld when the second came, but rule 3 forbids
+  twice running, so only the first is left to the relay. The next query after that reply is answered
+  too, if it needs to be. The alternative is to let the one reply stand in for both.
 - **Should an unplugged device's replacement push it out of pickers?** It doesn't, so a picker can
   show both under one name for a whole lifetime. A picker could keep only the one that it heard
   last, but it would then hide a live device during a real clash.
@@ -27,6 +27,8 @@
    and the other takes a new one.
 2. An expired service never appears in a picker.
 3. A device withholds an answer only if the asker's copy or another reply has enough lifetime left.
+   That goes for a relay's answers too. It never withholds its own service twice running from one
+   asker because of a relay.
 4. A device probes for a name before it uses it.
 5. Once packets get through again, every picker comes to show just the services that it can reach,
    each under a name of its own. Counted from the last lost packet or step of the scenario:
@@ -65,6 +67,11 @@
   until half is gone. A picker is empty while its own device is off.
 - A device replies within 20 to 120 ms, and a relay within 14 ms, so that one packet of the relay's
   saves everyone else's.
+- If a device withheld its own service because of a relay's reply, and the next query of that kind
+  that it hears from the same device still needs it, it answers after its usual wait, whatever a relay
+  says meanwhile. Its own announcement or reply can still stand in. That next query wipes the slate,
+  whether it needed the answer or not. This is kept apart for each asker and each service, and is
+  forgotten with the name or the power. It doesn't apply to a relay's answers for others.
 - A relay's copy with under half of its lifetime left isn't an answer: it isn't sent, even if it
   had enough when the query came.
 - A device defends a name that it uses by announcing it at once, unless it did so in the last 5 ms.

@@ -106,8 +106,12 @@ service at that very moment.
 uses, and a relay for each such copy with half of its lifetime left, unless the asker's copy has at
 least half left. No packet cancels that, except one whose record of the service has at least half
 left. The reply is due within 120 ms, no later packet puts it off, and the device asks to be woken
-by then. Woken then, it sends every answer that it owes and can still give. Only tested: that the
-simulation does wake it, a relay's shorter wait, and the counts of saved answers.
+by then. Woken then, it sends every answer that it owes and can still give. If another device's
+packet cancels an answer for one of its own services, it remembers that until it loses power or
+hears that asker's next query of the kind, and no other device's packet can cancel the answer to
+that query. Nor can one cancel an answer that's asked for while the same asker's earlier one could
+still be left to a relay. Only tested: that the simulation does wake it, a relay's shorter wait,
+that a device does withhold an answer whenever it may, and the counts of saved answers.
 
 **4. Probing first.** A device announces or answers for its own service only once the name is in
 use, and that takes three probes since it last lost a name or was plugged in. That the probes go out
@@ -126,13 +130,13 @@ The network, the parser and the report's wording are only tested, and so is that
 gives each device the right packets and the right time.
 
 src/audit.tests runs random homes with losses, relays, unpluggings and lifetimes from 5s to 75m, on
-networks that may or may not be joined, and homes where rivals restart as a clash is settled. It
-holds every event against a separate model of the rules and of the network: who hears each packet
-and when, what each picker shows, who gives way, the cause of each announcement and goodbye, each
-reply and its deadline, each withheld answer (a relay's uncounted ones too), the totals, and rule
-5's times. The model takes the network's word only for which packets a loss between 0% and 100%
-takes. src/simulation.tests comes close to each of rule 5's first three times. test/crowd.sh runs
-100 devices that all want one name.
+networks that may or may not be joined, homes where rivals restart as a clash is settled, and homes
+whose pickers seldom hear the relays. It holds every event against a separate model of the rules and
+of the network: who hears each packet and when, what each picker shows, who gives way, the cause of
+each announcement and goodbye, each reply and its deadline, each withheld answer (a relay's
+uncounted ones too), the totals, and rule 5's times. The model takes the network's word only for
+which packets a loss between 0% and 100% takes. src/simulation.tests comes close to each of rule 5's
+first three times. test/crowd.sh runs 100 devices that all want one name.
 
 ## The code
 src/device.stet is one node, made of offer (names), responder (answers), picker and cache. It takes

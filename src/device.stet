@@ -7,7 +7,7 @@ import ./cache { Cache }
 import ./offer { Offer }
 import ./packet { Packet, Query, Record, transit }
 import ./picker { Picker }
-import ./responder { Responder, has_enough_left, is_listed, stands_in_for }
+import ./responder { Debt, Responder, has_enough_left, is_listed, stands_in_for }
 import ./service { Address, Service, ServiceId, Time }
 
 // A restart gives each claim a new rank. Until this long after the power went, a rival's packet may
@@ -83,7 +83,7 @@ pub fn Device.plug_in(edit self, now: Time) {
 // The power goes, with no time to tell anyone.
 pub fn Device.unplug(edit self, now: Time) {
   claim not @is_on and @pickers.is_empty() and @overheard.entries.is_empty()
-  claim @responder.owed.is_empty()
+  claim @responder.owed.is_empty() and @responder.left_to_relay.is_empty()
   claim @earliest_start == now + 10ms
 
   @is_on = false
@@ -148,13 +148,15 @@ pub fn Device.wake(edit self, now: Time) -> List<Act> {
   // nothing that's owed is forgotten.
   claim if @is_on and old @responder.due <= now {
     @responder.owed.is_empty() and every record: Record {
-      if (old self).can_give(record, now) and (old @responder.owed).has(record.service) {
+      if (old self).can_give(record, now) and (old @responder).owes(record.service) {
         replies_with(result, record)
       }
     }
   } else {
     @responder == old @responder
   }
+
+  claim @responder.left_to_relay == old @responder.left_to_relay
 
   // It neither passes on nor keeps a copy for longer than it was told.
   claim @may_do(result, now)
@@ -188,7 +190,7 @@ fn Device.reply(edit self, now: Time, edit acts: List<Act>) {
   claim @responder.owed.is_empty() and (old acts).is_prefix_of(acts)
   claim if (old self).may_do(old acts, now) { @may_do(acts, now) }
   claim every record: Record {
-    if (old self).can_give(record, now) and (old @responder.owed).has(record.service) {
+    if (old self).can_give(record, now) and (old @responder).owes(record.service) {
       replies_with(acts, record)
     }
   }
@@ -217,11 +219,14 @@ pub fn Device.hear(edit self, sender: Address, packet: Packet, now: Time) -> Lis
     most_defenses(service, result, @offers, now) <= most_defenses(service, [], old @offers, now)
   }
 
-  // A query leaves each answer owed, unless the asker's copy stands in for it.
+  // A query leaves each answer owed, unless the asker's copy stands in for it. The debt is firm if
+  // the one before was left to a relay, or still could be.
   claim if packet is :query(query) {
     every record: Record {
       if (old self).can_give(record, now) and record.service.kind == query.kind {
-        @responder.owed.has(record.service) or is_listed(query.known, record.service)
+        is_firm = (old @responder).must_be_firm(sender, record.service)
+        @responder.owed.has(Debt { asker: sender, service: record.service, is_firm })
+          or is_listed(query.known, record.service)
       }
     }
   }
@@ -234,8 +239,16 @@ pub fn Device.hear(edit self, sender: Address, packet: Packet, now: Time) -> Lis
   }
 
   // No packet cancels an answer that's owed, unless it has a record that stands in for it.
-  claim every service in old @responder.owed {
-    @responder.owed.has(service) or has_stand_in(packet, service)
+  claim every debt in old @responder.owed {
+    @responder.owed.has(debt) or has_stand_in(packet, debt.service)
+  }
+
+  // Another device never cancels a firm answer for one of this device's services. Any other that it
+  // cancels is remembered until the asker's next query of that kind.
+  claim sender == @address or @only_leaves_to_relay(old self)
+  claim every debt in old @responder.left_to_relay {
+    @responder.left_to_relay.has(debt)
+      or (packet is :query(query) and sender == debt.asker and query.kind == debt.service.kind)
   }
 
   var acts = List<Act>()
@@ -251,7 +264,7 @@ pub fn Device.hear(edit self, sender: Address, packet: Packet, now: Time) -> Lis
     :goodbye(service) => @hear_goodbye(service, now)
     :query(query) => {
       @hear_listed_claims(query, now, edit acts)
-      @hear_query(query, now, edit acts)
+      @hear_query(sender, query, now, edit acts)
     }
   }
 
@@ -346,9 +359,12 @@ fn Device.hear_record(edit self, sender: Address, record: Record, now: Time, edi
     most_defenses(service, acts, @offers, now) <= most_defenses(service, old acts, old @offers, now)
   }
 
-  claim every service in old @responder.owed {
-    @responder.owed.has(service) or stands_in_for(record, service)
+  claim every debt in old @responder.owed {
+    @responder.owed.has(debt) or stands_in_for(record, debt.service)
   }
+
+  claim sender == @address or @only_leaves_to_relay(old self)
+  claim (old @responder.left_to_relay).is_prefix_of(@responder.left_to_relay)
 
   if sender == record.service.id.device {
     @hear_claim(record.service, now, edit acts)
@@ -356,8 +372,13 @@ fn Device.hear_record(edit self, sender: Address, record: Record, now: Time, edi
     @hear_relayed_claim(record.service, now, edit acts)
   }
 
+  dropped_count = if record.service.id.device == @address and sender != @address {
+    @responder.leave_to_relay(record)
+  } else {
+    @responder.overhear(record)
+  }
+
   // An answer that couldn't have been sent isn't withheld. Ask before this record renews the copy.
-  dropped_count = @responder.overhear(record)
   if dropped_count > 0 and @can_answer_for(record.service, now) {
     note_withheld(:other_reply, List.filled(dropped_count, record.service.id), edit acts)
   }
@@ -375,7 +396,7 @@ fn Device.can_answer_for(self, service: Service, now: Time) -> Bool {
     and has_enough_left(Record { service, left: entry.expires - now })
 }
 
-fn Device.hear_query(edit self, query: Query, now: Time, edit acts: List<Act>) {
+fn Device.hear_query(edit self, asker: Address, query: Query, now: Time, edit acts: List<Act>) {
   answers =
     @answers(now).map(record => record.service).filter(service => service.kind == query.kind)
   if answers.is_empty() { return }
@@ -384,7 +405,7 @@ fn Device.hear_query(edit self, query: Query, now: Time, edit acts: List<Act>) {
   // relay's is short enough that the others hear its reply before they would send their own.
   wait_ms = if @is_relay { @rng.between(1, 14) } else { @rng.between(20, 120) }
   due = now + wait_ms * 1ms
-  note_withheld(:asker_knows, @responder.hear_query(answers, query.known, due), edit acts)
+  note_withheld(:asker_knows, @responder.hear_query(asker, query, answers, due), edit acts)
 }
 
 fn note_withheld(reason: Reason, take withheld: List<ServiceId>, edit acts: List<Act>) {

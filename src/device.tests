@@ -196,3 +196,65 @@ test "one reply from a relay doesn't stand in for two queries from one device" {
   expect device.hear(2, :reply([record]), 20010ms) == [:withhold(:other_reply, [record.service.id])]
   expect device.run(20010ms, 21s) == [:send(:reply([record]))]
 }
+
+// The asker asks, a relay answers at once, and this says whether the device replies all the same.
+fn Device.replies_despite_relay(edit self, now: Time, asker: Address = 0) -> Bool {
+  record = Record.fresh(@offers[0].service)
+  _ = @hear(asker, query("cast"), now)
+  _ = @hear(2, :reply([record]), now)
+  @run(now, now + 121ms).has(:send(:reply([record])))
+}
+
+test "a device leaves every other answer to a relay, and keeps each asker apart" {
+  var device = established(Setup { ..television, is_relay: each(false, true) })
+  expect not device.replies_despite_relay(20s)
+  expect not device.replies_despite_relay(21s, asker: 3)
+  expect device.replies_despite_relay(22s)
+  expect not device.replies_despite_relay(23s)
+  expect device.replies_despite_relay(24s, asker: 3)
+}
+
+test "the asker's next query of that kind wipes the slate, even if it needs nothing" {
+  radio = ServiceSetup { kind: "audio", name: "Radio", lifetime: 100s }
+  var device = established(Setup { services: television.services + [radio] })
+  expect not device.replies_despite_relay(20s)
+
+  offer = device.offers[each(0, 1)]
+  _ = device.hear(0, query(offer.service.kind, [Record.fresh(offer.service)]), 21s)
+  expect device.replies_despite_relay(22s) == (offer.service.kind == "audio")
+}
+
+test "what was left to a relay is forgotten with the name or the power" {
+  var device = established(television)
+  expect not device.replies_despite_relay(20s)
+  if each(true, false) {
+    _ = device.hear(3, :announcement(cast(3)), 21s)
+  } else {
+    device.unplug(21s)
+    device.plug_in(21s)
+  }
+
+  _ = device.run(21s, 25s)
+  expect not device.replies_despite_relay(25s)
+  expect device.replies_despite_relay(26s)
+}
+
+test "a device's own announcement or reply stands in for a firm answer" {
+  var device = established(television)
+  service = device.offers[0].service
+  expect not device.replies_despite_relay(20s)
+  _ = device.hear(0, query("cast"), 21s)
+  packet = each(Packet.announcement(service), :reply([Record.fresh(service)]))
+  expect device.hear(1, packet, 21s) == [:withhold(:other_reply, [service.id])]
+  expect not device.replies_despite_relay(22s)
+}
+
+test "a relay leaves another device's service to other relays every time" {
+  var relay = plugged_in(Setup { is_relay: true })
+  _ = relay.hear(0, :announcement(cast(0)), 10s)
+  for now in [11s, 12s, 13s] {
+    for _ in 0..2 { _ = relay.hear(3, query("cast"), now) }
+    _ = relay.hear(2, :reply([Record.fresh(cast(0))]), now)
+    expect relay.next_due(now) is none
+  }
+}

@@ -159,6 +159,16 @@ spec fn has_stand_in(packet: Packet, service: Service) -> Bool {
   }
 }
 
+// Each answer that it owed for one of its own services is still owed, or else wasn't firm, and is
+// remembered as left to a relay.
+spec fn Device.only_leaves_to_relay(self, before: Device) -> Bool {
+  every debt in before.responder.owed {
+    debt.service.id.device != @address
+      or @responder.owed.has(debt)
+      or (not debt.is_firm and @responder.left_to_relay.has(debt))
+  }
+}
+
 // A record that the device could give an asker now: a name that it uses, with its full lifetime, or
 // a relay's copy, with just the lifetime that's left, if that's at least half.
 spec fn Device.can_give(self, record: Record, now: Time) -> Bool {
