@@ -5,22 +5,6 @@
   restarts within 120 ms of asking. Nothing had been withheld when the second came, but rule 3 forbids
   twice running, so only the first is left to the relay. The next query after that reply is answered
   too, if it needs to be. The alternative is to let the one reply stand in for both.
-- **Should an unplugged device's replacement push it out of pickers?** It doesn't, so a picker can
-  show both under one name for a whole lifetime. A picker could keep only the one that it heard
-  last, but it would then hide a live device during a real clash.
-- **How much lifetime is "enough"?** The spec doesn't say. It's half of the service's full lifetime
-  or more, as in Multicast DNS (RFC 6762, section 7.1).
-- **Who wins a name?** The spec only asks that both sides agree. The older claim wins, and then the
-  device that the scenario lists first. Multicast DNS ranks a claim by whether its probing is over,
-  which can change while packets cross, so that for a moment both sides think they've won. Our rank
-  changes only with a loss of power. Its price is a clock: on real devices a wrong clock could let a
-  newcomer take a name, though both sides would still agree. The simulated devices share one clock.
-- **Whose is "another reply"?** Both readings count: the device's own reply to somebody else, and a
-  reply from a relay, which is a device that answers for others from what it has overheard.
-- **Do devices notice that networks were joined?** They don't. A clash is settled when one of the
-  two next speaks, which takes a query that it can't withhold its answer to. With no picker of that
-  kind on the network, that never happens. The report lists any clash that's still open. A device
-  that noticed a join could probe again, which would settle clashes and fill pickers in a second.
 
 ## Rules that must always hold
 1. When two devices hear each other claim one name, both pick the same winner. One keeps the name,
@@ -42,6 +26,17 @@
 7. The same scenario and seed always give the same report.
 
 ## Other rules
+- "Enough lifetime" is half of the service's full lifetime or more, as in Multicast DNS (RFC 6762,
+  section 7.1).
+- "Another reply" is either the device's own reply to somebody else, or a reply from a relay, which is
+  a device that answers for others from what it has overheard.
+- The older claim wins a name, and then the device that the scenario lists first. The devices share
+  one clock.
+- Devices don't notice that networks were joined. A clash between them is settled when one of the two
+  next speaks or a picker of that kind asks, so with no such picker it can stay open. The report lists
+  any clash that's still open.
+- A replacement doesn't push an unplugged device out of pickers, so a picker can show both under one
+  name until the old one's lifetime runs out.
 - A packet takes 5 ms. Its sender hears it too, and never misses it, so a device's picker lists its
   own services.
 - A device waits up to 250 ms, probes three times 250 ms apart, and 250 ms later announces twice, a

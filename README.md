@@ -80,6 +80,13 @@ It prints:
 Times are written like `250ms`, `1.5s` or `2m30s`. Quote a word that has spaces, and start a comment
 with `#`. Declare a device before you name it or its network. NOTES.md has the devices' timings.
 
+## Limits
+- Devices don't notice that networks were joined. The other network's services can take 60.135 s to
+  appear in a picker, and a clash can take as long to be settled. With no picker of that kind, a
+  clash may never be settled, and the report lists it as open.
+- A replacement doesn't push an unplugged device out of pickers. A picker can show both under one
+  name for up to the old one's whole lifetime, which is 75 minutes for a service offered for 75m.
+
 ## What's proved and what's tested
 The rules are numbered as in NOTES.md. The proofs are about one device and one call at a time, for
 any packet, any time and any state of the device. They don't cover a call that panics.
