@@ -1,12 +1,15 @@
 # Notes
 
 ## Open questions
-- **What if two queries from one device are waiting when a relay replies?** That takes a picker that
-  restarts within 120 ms of asking. Nothing had been withheld when the second came, but rule 3 forbids
-  twice running, so only the first is left to the relay. The next query after that reply is answered
-  too, if it needs to be. The alternative is to let the one reply stand in for both.
+- **Is an entry good if another service of the same device now has its name?** A study says no, since
+  the entry's own service was renamed. But a report shows only names and devices. So if one device
+  offers two services of one kind and name, a reader can't always tell which of them an old entry
+  stands for, which rule 8 needs for `stale` and `drop-outs`. The alternatives are to call such an
+  entry good, or to have reports tell the two apart.
 
 ## Rules that must always hold
+They hold with `--answer-all` too.
+
 1. When two devices hear each other claim one name, both pick the same winner. One keeps the name,
    and the other takes a new one.
 2. An expired service never appears in a picker.
@@ -23,7 +26,11 @@
    - All of that is over within the longest lifetime of the picker's kind or, if it's more, 61 s
      and a second for each service of the kind.
 6. A picker never asks more than once a second.
-7. The same scenario and seed always give the same report.
+7. The same scenario, seed and options always give the same report.
+8. Every figure in a study follows from the ordinary reports of its seeds. Measuring never changes a
+   run, and no run affects another.
+9. While a picker lacks a good entry for a service within reach, that time counts as missing and
+   wrong, and no fill ends.
 
 ## Other rules
 - "Enough lifetime" is half of the service's full lifetime or more, as in Multicast DNS (RFC 6762,
@@ -67,6 +74,9 @@
   says meanwhile. Its own announcement or reply can still stand in. That next query wipes the slate,
   whether it needed the answer or not. This is kept apart for each asker and each service, and is
   forgotten with the name or the power. It doesn't apply to a relay's answers for others.
+- If two queries from one device are waiting when a relay replies, which takes a picker that restarts
+  within 120 ms of asking, only the first is left to the relay. The next query after that reply is
+  answered too, if it needs to be.
 - A relay's copy with under half of its lifetime left isn't an answer: it isn't sent, even if it
   had enough when the query came.
 - A device defends a name that it uses by announcing it at once, unless it did so in the last 5 ms.
@@ -84,3 +94,23 @@
   that are already joined does nothing.
 - Each `lose` line has its own chance to lose a packet. Its period includes the start but not the end,
   and goes by when the packet arrives.
+- With `--answer-all`, neither the asker's copy nor any packet, even the device's own, makes a device
+  or a relay withhold an answer. The only saving is that one reply serves all the askers that are
+  waiting. An answer is still dropped if it can't be given when the reply is due, and a relay's copy
+  that grows too old but is renewed by then is sent.
+
+## Rules of a study
+- A study takes about as long as its runs' ordinary reports.
+- A picker is judged only while its device has power, once all of an instant's events are done, from
+  0s up to but not including the end.
+- A service of its kind is within reach if its device has power and is on the picker's network or one
+  joined to it, whatever is being lost. That includes the device's own, and one that's still probing.
+- An entry is good if its service is using that name now: from its "offers" line until it's renamed
+  or loses power. So an old entry is good again once a restarted service offers the same name.
+- A fill starts whenever the device gets power, and whenever a join enlarges its network while it has
+  power, even by a network with nothing to offer. Starts at one instant are one fill, and there's none
+  if that instant leaves the device off. Fills may overlap.
+- A fill is `never` if the power goes first, even if it's back in the same instant, or if the run ends
+  first, even at 0s.
+- A drop-out is a "has expired" line for an entry that's good, in a picker that has power, once that
+  instant's events are done.
