@@ -31,6 +31,8 @@ data Watched {
   probes: List<Service> = [],
   in_use: List<Service> = [],
   owed: List<Wanted> = [],
+  // With --answer-all, a relay may still pay these, if its copy is renewed before its wait is over.
+  lapsed: List<Wanted> = [],
   query_counts: Map<(Address, Text), Int> = Map(),  // by asker and kind
   // Its own answers that it has left to a relay, each with the number of the query that wanted it.
   left_to_relay: Set<(Address, Service, Int)> = Set(),
@@ -40,6 +42,7 @@ data Watched {
 
 type Auditor {
   scenario: Scenario,
+  answers_all: Bool,
   wiring: Wiring,
   devices: List<Watched>,
   loss_counts: Map<ServiceId, Int> = Map(),
@@ -108,9 +111,13 @@ fn Auditor.answers(self, address: Address, now: Time) -> List<Record> {
 
 // Forgets the debts that the device can no longer pay, which are neither sent nor saved.
 fn Auditor.drop_lapsed_debts(edit self, address: Address, now: Time) {
+  @devices[address].lapsed.retain(debt => now <= debt.asked + 14ms)
   if @devices[address].owed.is_empty() { return }
   answers = @answers(address, now)
-  @devices[address].owed.retain(debt => answers.any(answer => answer.service == debt.service))
+  edit device = @devices[address]
+  lapsed = device.owed.filter(debt => not answers.any(answer => answer.service == debt.service))
+  device.owed.retain(debt => not lapsed.has(debt))
+  if @answers_all { device.lapsed.append(lapsed) }
 }
 
 fn Auditor.check_debts(self, now: Time) {
@@ -154,6 +161,16 @@ fn Auditor.check_pickers(self, now: Time) {
   }
 }
 
+fn withheld_in(instant: Instant) -> Map<(Address, Reason, ServiceId), Int> {
+  var counts = Map<(Address, Reason, ServiceId), Int>()
+  for event in instant.events {
+    :act(address, :withhold(reason, ids)) = event else continue
+    for id in ids { counts.increment((address, reason, id)) }
+  }
+
+  counts
+}
+
 fn Auditor.watch(edit self, instant: Instant) {
   // Nothing was due since the last instant, so this finds anything that was left too long.
   expect instant.now > @now or @now == 0s
@@ -166,7 +183,7 @@ fn Auditor.watch(edit self, instant: Instant) {
   @claims_heard.clear()
   @challenged.clear()
   @withheld.clear()
-  @reported_withheld.clear()
+  @reported_withheld = withheld_in(instant)
   for address in 0..@devices.size { @drop_lapsed_debts(address, @now) }
   for event in instant.events {
     match event {
@@ -229,7 +246,8 @@ fn Auditor.watch_question(edit self, receiver: Address, asker: Address, query: Q
   for _, held in query.known { @challenge(receiver, held.service) }
   for answer in @answers(receiver, @now) {
     if answer.service.kind != query.kind { continue }
-    if query.known.any((_, held) => held.service == answer.service and is_half_fresh(held)) {
+    is_known = query.known.any((_, held) => held.service == answer.service and is_half_fresh(held))
+    if is_known and not @answers_all {
       @withhold(receiver, :asker_knows, answer.service, 1)
     } else {
       @devices[receiver].owe(asker, answer.service, @now)
@@ -269,7 +287,7 @@ fn Auditor.watch_record(edit self, receiver: Address, sender: Address, record: R
 
   edit expires = device.expiries.get_or_insert(record.service, 0s)
   expires = max(expires, @now - 5ms + record.left)
-  if not is_half_fresh(record) { return }
+  if @answers_all or not is_half_fresh(record) { return }
   count = if record.service.id.device == receiver and sender != receiver {
     device.leave_to_relay(record.service)
   } else {
@@ -316,7 +334,7 @@ fn Auditor.watch_act(edit self, address: Address, act: Act) {
       @taken[service] = @now
     }
     :rename(renaming) => @watch_renaming(address, renaming)
-    :withhold(reason, ids) => for id in ids { @reported_withheld.increment((address, reason, id)) }
+    :withhold(_, _) => {}
   }
 }
 
@@ -386,13 +404,22 @@ fn Auditor.watch_query(edit self, address: Address, query: Query) {
 fn Auditor.watch_reply(edit self, address: Address, records: [Record]) {
   expect not records.is_empty()
   for record in records {
-    asker_count = @devices[address].settle(record.service)
+    var asker_count = @devices[address].settle(record.service)
+    lapsed_count = @devices[address].lapsed.count(debt => debt.service == record.service)
+    if lapsed_count > 0 {
+      // No event shows whether their wait ended while the copy was too old.
+      shared_count = @reported_withheld.get((address, :other_reply, record.service.id)) else 0
+      expect asker_count <= shared_count + 1 <= asker_count + lapsed_count
+      asker_count = shared_count + 1
+    }
+
     expect asker_count > 0
     @withhold(address, :other_reply, record.service, asker_count - 1)
     @totals.answers_sent += 1
   }
 
   expect @devices[address].owed.is_empty()
+  @devices[address].lapsed.clear()
 }
 
 // The services that a device could hear from now.
@@ -473,11 +500,12 @@ fn Auditor.check_open_clashes(self, listed: [(Service, Service)]) {
 }
 
 // Returns the run's renamings.
-fn audit(home: Str, seed: Int) -> List<(Time, Renaming)> {
+fn audit(home: Str, seed: Int, answers_all: Bool = false) -> List<(Time, Renaming)> {
   scenario = parse(home)
-  var simulation = Simulation(scenario, seed), summary = Summary {}
+  var simulation = Simulation(scenario, seed, answers_all), summary = Summary {}
   var auditor = Auditor {
     scenario,
+    answers_all,
     wiring: Wiring(scenario),
     devices: scenario.members.map(_ => Watched {}),
   }
@@ -510,13 +538,18 @@ test "so does a home with lifetimes of up to 75 minutes" (seed: Int) {
 }
 
 // A run is the same up to an added step, so the first one shows when the second should lose power.
-test "so does a home where a rival restarts just as a clash is settled" (seed: Int) {
-  set_time_limit(120s)
+fn audit_restarting_rival(seed: Int, answers_all: Bool = false) {
   home = homes.random_rivals(seed)
   var rng = random.new(seed)
-  (at, renaming) = rng.choice(audit(home, seed)) else panic("all of its services want one name")
+  renamings = audit(home, seed, answers_all)
+  (at, renaming) = rng.choice(renamings) else panic("all of its services want one name")
   restart = homes.random_restart([renaming.winner, renaming.given_up.id.device], at, edit rng)
-  _ = audit(home + restart, seed)
+  _ = audit(home + restart, seed, answers_all)
+}
+
+test "so does a home where a rival restarts just as a clash is settled" (seed: Int) {
+  set_time_limit(120s)
+  audit_restarting_rival(seed)
 }
 
 test "so does a home whose pickers seldom hear its relays" (seed: Int) {
@@ -524,16 +557,48 @@ test "so does a home whose pickers seldom hear its relays" (seed: Int) {
   _ = audit(homes.random_unheard_relays(seed), seed)
 }
 
-test "a home where only a picker has heard both rivals" { _ = audit(homes.hidden_clash, 1) }
+// These are tests of their own, so that they take no runs from those above.
+test "with --answer-all, so does a home with lifetimes of seconds" (seed: Int) {
+  set_time_limit(120s)
+  _ = audit(homes.random_home(:quick, seed), seed, answers_all: true)
+}
+
+test "with --answer-all, so does a home with both seconds and minutes" (seed: Int) {
+  set_time_limit(120s)
+  _ = audit(homes.random_home(:mixed, seed), seed, answers_all: true)
+}
+
+test "with --answer-all, so does a home with up to 75 minutes" (seed: Int) {
+  set_time_limit(120s)
+  _ = audit(homes.random_home(:slow, seed), seed, answers_all: true)
+}
+
+test "with --answer-all, so does a home where a rival restarts" (seed: Int) {
+  set_time_limit(120s)
+  audit_restarting_rival(seed, answers_all: true)
+}
+
+test "with --answer-all, so does a home whose relays are seldom heard" (seed: Int) {
+  set_time_limit(120s)
+  _ = audit(homes.random_unheard_relays(seed), seed, answers_all: true)
+}
+
+test "a home where only a picker has heard both rivals" {
+  _ = audit(homes.hidden_clash, 1, each(false, true))
+}
 
 test "a home where a device hears its own defense just after it has lost the name" {
-  _ = audit(homes.late_defense, 640)
+  _ = audit(homes.late_defense, 640, each(false, true))
 }
 
 test "a home where one reply both takes a name and relays the answer for it" {
-  _ = audit(homes.claim_and_relayed_answer, -32377)
+  _ = audit(homes.claim_and_relayed_answer, -32377, each(false, true))
 }
 
 test "a home where a relay's copy grows too old just before another reply renews it" {
-  _ = audit(homes.copy_lapses_in_a_relay, 3569287181)
+  _ = audit(homes.copy_lapses_in_a_relay, 3569287181, each(false, true))
+}
+
+test "a home where a relay's copy grows too old, and is renewed before its reply is due" {
+  _ = audit(homes.copy_renewed_in_a_relay, 4, each(false, true))
 }

@@ -45,6 +45,7 @@ pub type Device {
   address: Address,
   picker_kinds: List<Text>,
   is_relay: Bool,
+  answers_all: Bool,  // whatever the asker knows and others say, to show what withholding saves
   rng: Rng,
   pub readonly is_on: Bool = false,
   earliest_start: Time = 0s,         // for its offers, after a loss of power
@@ -58,7 +59,7 @@ pub type Device {
   claim every _, entry in @overheard.entries { entry.service.id.device != @address }
 
 // The device starts with its power off.
-pub fn Device.new(address: Address, setup: Setup, rng: Rng) -> Device {
+pub fn Device.new(address: Address, setup: Setup, rng: Rng, answers_all: Bool = false) -> Device {
   var offers = List<Offer>()
   for slot, wanted in setup.services {
     offers.push(
@@ -66,7 +67,14 @@ pub fn Device.new(address: Address, setup: Setup, rng: Rng) -> Device {
     )
   }
 
-  Device { address, picker_kinds: setup.picker_kinds, is_relay: setup.is_relay, rng, offers }
+  Device {
+    address,
+    picker_kinds: setup.picker_kinds,
+    is_relay: setup.is_relay,
+    answers_all,
+    rng,
+    offers,
+  }
 }
 
 pub fn Device.plug_in(edit self, now: Time) {
@@ -226,7 +234,7 @@ pub fn Device.hear(edit self, sender: Address, packet: Packet, now: Time) -> Lis
       if (old self).can_give(record, now) and record.service.kind == query.kind {
         is_firm = (old @responder).must_be_firm(sender, record.service)
         @responder.owed.has(Debt { asker: sender, service: record.service, is_firm })
-          or is_listed(query.known, record.service)
+          or (is_listed(query.known, record.service) and not @answers_all)
       }
     }
   }
@@ -241,6 +249,11 @@ pub fn Device.hear(edit self, sender: Address, packet: Packet, now: Time) -> Lis
   // No packet cancels an answer that's owed, unless it has a record that stands in for it.
   claim every debt in old @responder.owed {
     @responder.owed.has(debt) or has_stand_in(packet, debt.service)
+  }
+
+  // With `answers_all`, no packet cancels one at all.
+  claim if @answers_all {
+    every debt in old @responder.owed { @responder.owed.has(debt) }
   }
 
   // Another device never cancels a firm answer for one of this device's services. Any other that it
@@ -363,6 +376,7 @@ fn Device.hear_record(edit self, sender: Address, record: Record, now: Time, edi
     @responder.owed.has(debt) or stands_in_for(record, debt.service)
   }
 
+  claim if @answers_all { @responder == old @responder }
   claim sender == @address or @only_leaves_to_relay(old self)
   claim (old @responder.left_to_relay).is_prefix_of(@responder.left_to_relay)
 
@@ -372,7 +386,9 @@ fn Device.hear_record(edit self, sender: Address, record: Record, now: Time, edi
     @hear_relayed_claim(record.service, now, edit acts)
   }
 
-  dropped_count = if record.service.id.device == @address and sender != @address {
+  dropped_count = if @answers_all {
+    0
+  } else if record.service.id.device == @address and sender != @address {
     @responder.leave_to_relay(record)
   } else {
     @responder.overhear(record)
@@ -405,7 +421,13 @@ fn Device.hear_query(edit self, asker: Address, query: Query, now: Time, edit ac
   // relay's is short enough that the others hear its reply before they would send their own.
   wait_ms = if @is_relay { @rng.between(1, 14) } else { @rng.between(20, 120) }
   due = now + wait_ms * 1ms
-  note_withheld(:asker_knows, @responder.hear_query(asker, query, answers, due), edit acts)
+  withheld = if @answers_all {
+    @responder.hear_query(asker, Query { kind: query.kind, known: Map() }, answers, due)
+  } else {
+    @responder.hear_query(asker, query, answers, due)
+  }
+
+  note_withheld(:asker_knows, withheld, edit acts)
 }
 
 fn note_withheld(reason: Reason, take withheld: List<ServiceId>, edit acts: List<Act>) {

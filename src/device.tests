@@ -3,8 +3,8 @@ import ./samples { cast }
 
 const television = Setup { services: [ServiceSetup { kind: "cast", name: "TV", lifetime: 100s }] }
 
-fn plugged_in(setup: Setup, now: Time = 10s) -> Device {
-  var device = Device(1, setup, random.new(1))
+fn plugged_in(setup: Setup, now: Time = 10s, answers_all: Bool = false) -> Device {
+  var device = Device(1, setup, random.new(1), answers_all)
   device.plug_in(now)
   device
 }
@@ -19,8 +19,8 @@ fn Device.run(edit self, from: Time, until: Time) -> List<Act> {
   acts
 }
 
-fn established(setup: Setup) -> Device {
-  var device = plugged_in(setup)
+fn established(setup: Setup, answers_all: Bool = false) -> Device {
+  var device = plugged_in(setup, answers_all: answers_all)
   _ = device.run(10s, 15s)
   device
 }
@@ -257,4 +257,35 @@ test "a relay leaves another device's service to other relays every time" {
     _ = relay.hear(2, :reply([Record.fresh(cast(0))]), now)
     expect relay.next_due(now) is none
   }
+}
+
+test "a device that answers all heeds no copy and no packet, even after a loss of power" {
+  var device = established(television, answers_all: true)
+  device.unplug(15s)
+  device.plug_in(15s)
+  _ = device.run(15s, 20s)
+
+  record = Record.fresh(device.offers[0].service)
+  for asker in [0, 3] {
+    expect device.hear(asker, query("cast", [record]), 20s).is_empty()
+  }
+
+  expect device.hear(2, :reply([record]), 20s).is_empty()
+  expect device.hear(1, :reply([record]), 20s).is_empty()
+  expect device.hear(1, :announcement(record.service), 20s).is_empty()
+
+  // One reply still serves both askers.
+  expect device.run(20s, 21s)
+    == [:send(:reply([record])), :withhold(:other_reply, [record.service.id])]
+}
+
+test "a relay that answers all sends its copy only if that has enough left when the reply is due" {
+  var relay = plugged_in(Setup { is_relay: true }, answers_all: true)
+  _ = relay.hear(0, :announcement(cast(0)), 10005ms)
+  _ = relay.hear(2, query("cast", [Record.fresh(cast(0))]), 59995ms)
+
+  var renewed = copy relay
+  expect renewed.hear(0, :announcement(cast(0)), 59996ms).is_empty()
+  expect renewed.run(59996ms, 61s) is [:send(:reply([_]))]
+  expect relay.run(59995ms, 61s).is_empty()
 }

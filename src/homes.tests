@@ -228,3 +228,17 @@ pub const copy_lapses_in_a_relay = """
   lose 100% from d0 to d1 between 0s and 17s
   end 150s
   """
+
+// With seed 4, the query comes 5 ms before the hub's copy is half gone, and the television replies
+// first.
+pub const copy_renewed_in_a_relay = """
+  device tv on n
+    offers cast TV for 20s
+    relays
+  device hub on n
+    relays
+  device phone on n unplugged
+    browses cast
+  at 11838ms plug phone
+  end 80s
+  """

@@ -11,8 +11,9 @@ import ./timeline { Timeline }
 // Simulates televisions and speakers that find each other's services on a home network.
 data Options {
   scenario: cli.FileOrDash,
-  seed: Int = 1,  // chooses the random waits and the lost packets
-  packets: Bool,  // also show every packet, and every answer that's saved
+  seed: Int = 1,     // chooses the random waits and the lost packets
+  packets: Bool,     // also show every packet, and every answer that's saved
+  answer_all: Bool,  // withhold no answers, for comparison
 }
 
 Options is cli.Cli { scenario as "SCENARIO", seed as "--seed N" }
@@ -25,7 +26,7 @@ fn read_scenario(file: cli.FileOrDash) -> Scenario {
 
 // With no ports, the report can depend only on the scenario and the options.
 fn print_report(scenario: Scenario, options: Options, add: fn([u8]) fails io.Error) uses nothing {
-  var simulation = Simulation(scenario, options.seed), summary = Summary {}
+  var simulation = Simulation(scenario, options.seed, options.answer_all), summary = Summary {}
   timeline = Timeline(scenario, options.packets)
   add("Timeline\n")
   while simulation.advance() is some(instant) {

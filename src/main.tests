@@ -167,10 +167,10 @@ test "a mistake in the scenario exits with 1, and one in the command with 2" wit
 
 const reports = embed "golden/"
 
-fn expect_report(input: Str, file_name: Str) {
+fn expect_report(input: Str, file_name: Str, command: Str = "-") {
   (_, report) = reports.first_where(file => file.0 == file_name) else panic("it's in golden/")
   with_tool(() => {
-    expect run_command("-", input: input) == CommandResult { stdout: report.utf8_lossy() }
+    expect run_command(command, input: input) == CommandResult { stdout: report.utf8_lossy() }
   })
 }
 
@@ -324,4 +324,21 @@ test "another asker's query doesn't use up that second chance" with scenarios {
     end 20s
     """
   expect_report(input, "unheard-relay-two-askers.txt")
+}
+
+test "with --answer-all, the only saving is a reply that serves two askers" with scenarios {
+  input = """
+    device tv on home
+      offers cast "TV" for 2m
+    device hub on home
+      relays
+    device phone on home unplugged
+      browses cast
+    device tablet on home unplugged
+      browses cast
+    at 3s plug phone
+    at 3s plug tablet
+    end 5s
+    """
+  expect_report(input, "answer-all.txt", "- --answer-all --packets")
 }

@@ -27,10 +27,10 @@ pub type Simulation {
 }
 
 // The network and each device have their own random numbers, all from this seed.
-pub fn Simulation.new(scenario: Scenario, seed: Int) -> Simulation {
+pub fn Simulation.new(scenario: Scenario, seed: Int, answers_all: Bool = false) -> Simulation {
   var nodes = List<Node>()
   for address, member in scenario.members {
-    var device = Device(address, member.setup, random.stream(seed, address + 1))
+    var device = Device(address, member.setup, random.stream(seed, address + 1), answers_all)
     if member.starts_on { device.plug_in(0s) }
     shown = member.setup.picker_kinds.map(_ => List<Entry>())
     nodes.push(Node { due: device.next_due(0s), device, shown })
