@@ -44,6 +44,13 @@ pub fn Network.connects(self, a: Address, b: Address) -> Bool {
   @groups[@homes[a]] == @groups[@homes[b]]
 }
 
+// For each device, how many of the scenario's networks make up the one that it's on.
+pub fn Network.sizes(self) -> List<Int> {
+  var counts = List.filled(@groups.size, 0)
+  for group in @groups { counts[group] += 1 }
+  @homes.map(home => counts[@groups[home]])
+}
+
 pub fn Network.send(edit self, sender: Address, take packet: Packet, now: Time) {
   @flights.push_back(Flight { arrives: now + transit, sender, packet })
 }

@@ -22,7 +22,7 @@ type Node {
 pub type Simulation {
   pub readonly scenario: Scenario,
   nodes: List<Node>,
-  network: Network,
+  pub readonly network: Network,
   steps_done: Size = 0,
 }
 
@@ -38,6 +38,8 @@ pub fn Simulation.new(scenario: Scenario, seed: Int, answers_all: Bool = false) 
 
   Simulation { scenario, nodes, network: Network(scenario, random.stream(seed, 0)) }
 }
+
+pub fn Simulation.device(self, address: Address) -> read Device { @nodes[address].device }
 
 fn Simulation.next_due(self) -> Time? {
   var times = @nodes.filter_map(node => node.due)
