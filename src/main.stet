@@ -1,10 +1,12 @@
-// The command: it reads a scenario, runs it, and prints the report as the run goes.
+// The command: it reads a scenario, runs it, and prints the report as the run goes, or a study of
+// many runs.
 import cli
 import io
 import system
 import ./parser { Mistake }
 import ./scenario { Scenario }
 import ./simulation { Simulation }
+import ./study { RunCount }
 import ./summary { Summary }
 import ./timeline { Timeline }
 
@@ -14,9 +16,15 @@ data Options {
   seed: Int = 1,     // chooses the random waits and the lost packets
   packets: Bool,     // also show every packet, and every answer that's saved
   answer_all: Bool,  // withhold no answers, for comparison
+  runs: RunCount?,   // print a study of N runs, with the seeds from --seed up
 }
+  where runs is none or not packets, "--packets can't be used with --runs",
+    runs is not some(count) or study.last_seed(seed, count) is not none,
+    "the last seed that --seed and --runs give is out of range"
 
-Options is cli.Cli { scenario as "SCENARIO", seed as "--seed N" }
+Options is cli.Cli {
+  scenario as "SCENARIO", seed as "--seed N", runs as "--runs N"
+}
 
 fn read_scenario(file: cli.FileOrDash) -> Scenario {
   reader = io.reader_or_stdin(file.path())
@@ -26,6 +34,11 @@ fn read_scenario(file: cli.FileOrDash) -> Scenario {
 
 // With no ports, the report can depend only on the scenario and the options.
 fn print_report(scenario: Scenario, options: Options, add: fn([u8]) fails io.Error) uses nothing {
+  if options.runs is some(count) {
+    add(study.run(scenario, options.seed, count, options.answer_all))
+    return
+  }
+
   var simulation = Simulation(scenario, options.seed, options.answer_all), summary = Summary {}
   timeline = Timeline(scenario, options.packets)
   add("Timeline\n")

@@ -342,3 +342,127 @@ test "with --answer-all, the only saving is a reply that serves two askers" with
     """
   expect_report(input, "answer-all.txt", "- --answer-all --packets")
 }
+
+test "a study of one run has that run's figures" with scenarios {
+  input = """
+    device tv on lounge
+      offers cast "Living Room" for 2m
+    device new-tv on lounge unplugged
+      offers cast "Living Room" for 2m
+    device phone on lounge
+      browses cast
+    lose 10%
+    at 10s plug new-tv
+    at 30s unplug tv
+    end 3m
+    """
+  expect_report(input, "study-one-run.txt", "- --runs 1")
+}
+
+test "a study gives each row's median, p95 and max, and the seed of the max" with scenarios {
+  input = """
+    device lounge-tv on downstairs
+      offers cast "TV" for 2m
+    device soundbar on downstairs
+      offers cast "Soundbar" for 2m
+    device phone on downstairs
+      browses cast
+    device loft-tv on upstairs
+      offers cast "tv" for 2m
+    device tablet on upstairs
+      browses cast
+    lose 10%
+    at 20s join downstairs upstairs
+    at 1m unplug soundbar
+    end 5m
+    """
+  expect_report(input, "study-join.txt", "- --runs 30 --seed 41")
+}
+
+test "a study shows a fill that never ends, and a drop-out" with scenarios {
+  input = """
+    device tv on home
+      offers cast "TV" for 20s
+    device phone on home unplugged
+      browses cast
+    lose 100% to phone between 0s and 8s
+    lose 100% to phone between 15s and 40s
+    at 5s plug phone
+    at 7s unplug phone
+    at 10s plug phone
+    end 1m
+    """
+  expect_report(input, "study-never.txt", "- --runs 4")
+}
+
+test "a study has a table for each picker, even one that never has power" with scenarios {
+  input = """
+    device tv on den
+      offers cast "TV" for 2m
+      browses cast
+      browses audio
+    device speaker on loft
+      offers audio "Loft" for 2m
+    device phone on loft unplugged
+      browses cast
+    device spare on den unplugged
+      browses cast
+    at 10s plug phone
+    at 10s join den loft
+    at 15s join loft den
+    at 20s unplug tv
+    at 22s plug tv
+    at 25s shutdown speaker
+    end 30s
+    """
+  expect_report(input, "study-pickers.txt", "- --runs 2 --seed 7")
+}
+
+test "a study can answer all" with scenarios {
+  input = """
+    device s1 on home
+      offers cast "S1" for 2m
+    device s2 on home
+      offers cast "S2" for 2m
+    device s3 on home
+      offers cast "S3" for 2m
+    device s4 on home
+      offers cast "S4" for 2m
+    device phone on home unplugged
+      browses cast
+    lose 30%
+    at 30s plug phone
+    end 40s
+    """
+  expect_report(input, "study-answer-all.txt", "- --runs 20 --answer-all")
+}
+
+const idle_home = "device tv on home\nend 1s\n"
+
+test "a study's wrong options exit with 2, and are named" with scenarios {
+  (options, culprit) = each(
+    ("--runs 0", "--runs"),
+    ("--runs=-1", "--runs"),
+    ("--runs 10001", "--runs"),
+    ("--runs 1.5", "--runs"),
+    ("--runs 2 --packets", "--packets"),
+    ("--runs 2 --seed 9223372036854775807", "--seed"),
+  )
+  with_tool(() => {
+    outcome = run_command("- {options}", input: idle_home)
+    expect outcome.exit_code == 2 and outcome.stdout == "" and outcome.stderr.contains(culprit)
+  })
+}
+
+test "a study can have 10000 runs, and reach either end of the seeds" with scenarios {
+  (first, count, last) = each(
+    (1, 10_000, 10_000),
+    (Int.max_value() - 1, 2, Int.max_value()),
+    (Int.min_value(), 2, Int.min_value() + 1),
+  )
+  with_tool(() => {
+    outcome = run_command("- --runs {count} --seed={first}", input: idle_home)
+    expect outcome.exit_code == 0 and outcome.stdout.ends_with(" {first}\n")
+    expect outcome.stdout.starts_with("Seeds {first} to {last}\n\nTraffic ")
+  })
+}

@@ -37,6 +37,8 @@ fn Summary.add_act(edit self, address: Address, act: Act, now: Time) {
   }
 }
 
+pub fn Summary.answers_saved(self) -> Int { @saved_by_asker + @saved_by_reply }
+
 // Call this once the simulation has ended.
 pub fn Summary.describe(self, simulation: Simulation) -> Text {
   [
@@ -88,7 +90,7 @@ fn Summary.traffic_lines(self) -> List<Text> {
     ["packets sent", "{@packets_sent}"],
     ["misses by a receiver", "{@packets_missed}"],
     ["answers sent", "{@answers_sent}"],
-    ["answers saved", "{@saved_by_asker + @saved_by_reply}"],
+    ["answers saved", "{@answers_saved()}"],
     ["  by the asker's copy", "{@saved_by_asker}"],
     ["  by another reply", "{@saved_by_reply}"],
   ]
