@@ -1,4 +1,5 @@
-// Scenarios for audit.tests: random homes, and the ones in which the audit has found something.
+// Scenarios for the audit and for studies: random homes, and the ones in which the audit has found
+// something.
 import random { Rng }
 import ./service { Address, Time }
 
@@ -129,6 +130,41 @@ pub fn random_unheard_relays(seed: Int) -> Text {
   }
 
   text + "lose {pick(edit rng, ["0", "20"])}% between 0s and 40s\n"
+}
+
+// Homes for studies. Their steps often share an instant, 0s too, and the run may end in the midst
+// of trouble. A device's two services never want one name, so a report tells them apart.
+pub fn random_busy_home(seed: Int) -> Text {
+  var rng = random.new(seed)
+  gap_ms = [5, 400, 3000, 8000][rng.below(4)]
+  var text = "end {8 * gap_ms + rng.between(1, 20_000)}ms\n"
+  for device in 0..rng.between(4, 6) {
+    var is_on = rng.chance(0.7)
+    text.add("device d{device} on n{device % 4} {if is_on { "" } else { "unplugged" }}\n")
+    for name in [pick(edit rng, ["TV", "tv", "TV (2)"]), "Den"] {
+      if rng.chance(0.4) { continue }
+      kind = pick(edit rng, ["cast", "cast", "audio"])
+      text.add("offers {kind} '{name}' for {pick(edit rng, ["5s", "12s", "2m"])}\n")
+    }
+
+    for line in ["browses cast\n", "browses audio\n", "relays\n"] {
+      if rng.chance(0.4) { text.add(line) }
+    }
+
+    var tick = 0
+    for _ in 0..rng.below(5) {
+      tick += rng.below(3)
+      action = if is_on { pick(edit rng, ["unplug", "shutdown"]) } else { "plug" }
+      text.add("at {tick * gap_ms}ms {action} d{device}\n")
+      is_on = not is_on
+    }
+
+    for _ in 0..rng.below(3) {
+      text.add("at {rng.below(6) * gap_ms}ms join n{device % 4} n{rng.below(device + 1) % 4}\n")
+    }
+  }
+
+  text + "lose {pick(edit rng, ["0", "30", "70"])}%\nlose 100% to d1 between 3s and 12s\n"
 }
 
 // The first television misses the second's probes and announcements, but the picker hears both.

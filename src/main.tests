@@ -1,6 +1,7 @@
 // These tests run the real main on a simulated machine.
 import server/scenarios { CommandResult, run_command }
 import ./homes
+import ./reader { expected_study, number_after }
 
 const lounge = """
   device tv on lounge
@@ -266,11 +267,6 @@ test "any number of idle relays leave the whole report as it was" (
   })
 }
 
-fn number_after(label: Str, text: Str) -> Int {
-  (_, some(rest)) = text.cut_text(label) else panic("the text has that label")
-  rest.words().first()?.to_int() else panic("a number follows it")
-}
-
 test "the withheld answers in --packets add up to the totals" (seed: Int) with scenarios {
   set_time_limit(120s)
   with_tool(() => {
@@ -464,5 +460,27 @@ test "a study can have 10000 runs, and reach either end of the seeds" with scena
     outcome = run_command("- --runs {count} --seed={first}", input: idle_home)
     expect outcome.exit_code == 0 and outcome.stdout.ends_with(" {first}\n")
     expect outcome.stdout.starts_with("Seeds {first} to {last}\n\nTraffic ")
+  })
+}
+
+type FewRuns = Int where 1 <= it <= 4
+
+test "every figure in a study follows from the ordinary reports of its seeds" (
+  seed: Int,
+  first_seed: i32,
+  run_count: FewRuns,
+  answers_all: Bool,
+) with scenarios {
+  set_time_limit(120s)
+  home = homes.random_busy_home(seed)
+  command = if answers_all { "- --answer-all" } else { "-" }
+  with_tool(() => {
+    ordinary = List.filled_by(run_count, run => {
+      run_command("{command} --seed={Int(first_seed) + run}", input: home).stdout
+    })
+
+    printed = run_command("{command} --seed={first_seed} --runs {run_count}", input: home).stdout
+    expect printed.lines().map(line => line.words().list().join(" "))
+      == expected_study(parser.parse(home), ordinary, first_seed)
   })
 }
