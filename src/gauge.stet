@@ -1,5 +1,5 @@
-// Judges one picker against what's really in its home. Every call that takes the simulation comes
-// after all of the instant's events.
+// Judges one picker against what's really in its home. It's given the simulation only once all of
+// an instant's events are done, so it doesn't matter in what order it hears of them.
 import ./score { Faults, Score }
 import ./service { Address, ServiceId, Time }
 import ./simulation { PickerChange, Simulation }
@@ -11,8 +11,8 @@ pub type Gauge {
   pub readonly drop_outs: Int = 0,
   shown: Map<ServiceId, Text> = Map(),  // the name in each of the picker's entries
   has_clash: Bool = false,              // between two of those names
-  faults: Faults = Faults {},           // when it was last judged
-  pub has_news: Bool = false,           // whether anything may have changed them since
+  lacking: Set<ServiceId> = Set(),      // within reach, with no good entry
+  stale: Set<ServiceId> = Set(),        // with an entry that isn't good
 }
 
 pub fn Gauge.new(address: Address, kind: Str) -> Gauge { Gauge { address, kind } }
@@ -24,25 +24,62 @@ fn is_good(id: ServiceId, name: Str, simulation: Simulation) -> Bool {
   device.is_on and offer.is_in_use() and offer.service.name.text == name
 }
 
-// Counts the time up to now, with the faults that the picker was last judged to have.
-pub fn Gauge.catch_up(edit self, now: Time) { @score.pass(now, @faults) }
-
-pub fn Gauge.start_fill(edit self, now: Time) {
-  @catch_up(now)
-  @score.start_fill()
-  @has_news = true
+fn Gauge.can_reach(self, id: ServiceId, simulation: Simulation) -> Bool {
+  device = simulation.device(id.device)
+  simulation.device(@address).is_on
+    and simulation.network.connects(@address, id.device)
+    and device.is_on
+    and device.offers[id.slot].service.kind == @kind
 }
 
+// Counts the time up to now, in which the picker was as it was last judged.
+pub fn Gauge.catch_up(edit self, now: Time) {
+  faults = Faults {
+    is_missing: not @lacking.is_empty(),
+    is_stale: not @stale.is_empty(),
+    is_doubled: @has_clash,
+  }
+
+  @score.pass(now, faults)
+}
+
+// Call this whenever the service's name, its power or its entry comes or goes.
+pub fn Gauge.judge(edit self, id: ServiceId, now: Time, simulation: Simulation) {
+  @catch_up(now)
+  has_good_entry = @shown.get(id) is some(name) and is_good(id, name, simulation)
+  mark(edit @lacking, id, not has_good_entry and @can_reach(id, simulation))
+  mark(edit @stale, id, not has_good_entry and @shown.has(id))
+}
+
+fn mark(edit ids: Set<ServiceId>, id: ServiceId, belongs: Bool) {
+  if belongs { ids.add(id) } else { _ = ids.swap_remove(id) }
+}
+
+// The device has got power, or its network has grown, so any service may have come within reach.
+pub fn Gauge.start_fill(edit self, now: Time, simulation: Simulation) {
+  @catch_up(now)
+  @score.start_fill()
+  for device in 0..simulation.scenario.members.size {
+    if not simulation.network.connects(@address, device) { continue }
+    for slot in 0..simulation.device(device).offers.size {
+      @judge(ServiceId { device, slot }, now, simulation)
+    }
+  }
+}
+
+// Its entries go with the change that follows.
 pub fn Gauge.lose_power(edit self, now: Time) {
   @catch_up(now)
   @score.lose_power()
-  @has_news = true
+  @lacking.clear()
 }
 
 pub fn Gauge.see(edit self, change: PickerChange, now: Time, simulation: Simulation) {
+  @catch_up(now)
   @shown = Map.of(change.after, entry => (entry.service.id, entry.service.name.text))
   @has_clash = Set.of(change.after.map(entry => entry.service.name.key)).size < change.after.size
-  @has_news = true
+  for entry in change.before { @judge(entry.service.id, now, simulation) }
+  for entry in change.after { @judge(entry.service.id, now, simulation) }
   if not simulation.device(@address).is_on { return }
 
   for entry in change.before {
@@ -50,32 +87,4 @@ pub fn Gauge.see(edit self, change: PickerChange, now: Time, simulation: Simulat
     has_expired = entry.expires <= now and @shown.get(service.id) != service.name.text
     if has_expired and is_good(service.id, service.name.text, simulation) { @drop_outs += 1 }
   }
-}
-
-pub fn Gauge.judge(edit self, now: Time, simulation: Simulation) {
-  @catch_up(now)
-  @has_news = false
-  @faults = if simulation.device(@address).is_on {
-    Faults {
-      is_missing: @lacks_a_service(simulation),
-      is_stale: @shown.any((id, name) => not is_good(id, name, simulation)),
-      is_doubled: @has_clash,
-    }
-  } else {
-    Faults {}
-  }
-}
-
-fn Gauge.lacks_a_service(self, simulation: Simulation) -> Bool {
-  for other in 0..simulation.scenario.members.size {
-    device = simulation.device(other)
-    if not (device.is_on and simulation.network.connects(@address, other)) { continue }
-    for offer in device.offers {
-      service = offer.service
-      if service.kind != @kind { continue }
-      if not offer.is_in_use() or @shown.get(service.id) != service.name.text { return true }
-    }
-  }
-
-  false
 }

@@ -14,9 +14,8 @@ pub fn Meter.new(simulation: Simulation) -> Meter {
   var gauges = List<List<Gauge>>()
   for address, member in simulation.scenario.members {
     var own = member.setup.picker_kinds.map(kind => Gauge(address, kind))
-    for edit gauge in own {
-      if member.starts_on { gauge.start_fill(0s) }
-      gauge.judge(0s, simulation)
+    if member.starts_on {
+      for edit gauge in own { gauge.start_fill(0s, simulation) }
     }
 
     gauges.push(own)
@@ -25,24 +24,18 @@ pub fn Meter.new(simulation: Simulation) -> Meter {
   Meter { gauges, network_sizes: simulation.network.sizes() }
 }
 
-// Call this with each instant, just after the simulation has run it. Only the pickers that it may
-// have affected are judged again, since judging them all would take far longer than the run.
+// Call this with each instant, just after the simulation has run it. Only the services that it
+// touched are judged again, since judging them all would take far longer than the run.
 pub fn Meter.watch(edit self, instant: Instant, simulation: Simulation) {
   for event in instant.events {
     match event {
       :step(action) => @watch_step(action, instant.now, simulation)
-      :act(_, :take_name(service)) => @spread_news(service, simulation)
-      :act(_, :rename(renaming)) => @spread_news(renaming.given_up, simulation)
+      :act(_, :take_name(service)) => @judge(service, instant.now, simulation)
+      :act(_, :rename(renaming)) => @judge(renaming.given_up, instant.now, simulation)
       :picker(change) => for edit gauge in @gauges[change.device] {
         if gauge.kind == change.kind { gauge.see(change, instant.now, simulation) }
       }
       :act(_, :send(_) | :withhold(_, _)) | :arrival(_) => {}
-    }
-  }
-
-  for edit own in @gauges {
-    for edit gauge in own {
-      if gauge.has_news { gauge.judge(instant.now, simulation) }
     }
   }
 }
@@ -51,16 +44,20 @@ fn Meter.watch_step(edit self, action: Action, now: Time, simulation: Simulation
   match action {
     :plug_in(address) | :unplug(address) | :shut_down(address) => {
       for edit gauge in @gauges[address] {
-        if action is :plug_in(_) { gauge.start_fill(now) } else { gauge.lose_power(now) }
+        if action is :plug_in(_) {
+          gauge.start_fill(now, simulation)
+        } else {
+          gauge.lose_power(now)
+        }
       }
 
-      for offer in simulation.device(address).offers { @spread_news(offer.service, simulation) }
+      for offer in simulation.device(address).offers { @judge(offer.service, now, simulation) }
     }
     :join(_, _) => {
       sizes = simulation.network.sizes()
       for address, size in sizes {
         if size == @network_sizes[address] or not simulation.device(address).is_on { continue }
-        for edit gauge in @gauges[address] { gauge.start_fill(now) }
+        for edit gauge in @gauges[address] { gauge.start_fill(now, simulation) }
       }
 
       @network_sizes = sizes
@@ -68,14 +65,12 @@ fn Meter.watch_step(edit self, action: Action, now: Time, simulation: Simulation
   }
 }
 
-// Tells each picker that could show this service that its name or its power has come or gone.
-fn Meter.spread_news(edit self, service: Service, simulation: Simulation) {
-  for edit own in @gauges {
+// The service's name or its power has come or gone.
+fn Meter.judge(edit self, service: Service, now: Time, simulation: Simulation) {
+  for address, edit own in @gauges {
+    if own.is_empty() or not simulation.network.connects(address, service.id.device) { continue }
     for edit gauge in own {
-      if simulation.network.connects(gauge.address, service.id.device)
-          and gauge.kind == service.kind {
-        gauge.has_news = true
-      }
+      if gauge.kind == service.kind { gauge.judge(service.id, now, simulation) }
     }
   }
 }
