@@ -34,6 +34,10 @@ data Spread { median: Figure, p95: Figure, max: Figure, max_run: Size }
 
 fn spread(figures: [Figure]) -> Spread {
   require not figures.is_empty()
+  claim figures[result.max_run] == result.max
+  claim every run, figure in figures {
+    figure.rank() <= result.max.rank() and (run >= result.max_run or figure != result.max)
+  }
 
   sorted = figures.sorted_by(figure => figure.rank())
   max = sorted[sorted.size - 1]
