@@ -1,5 +1,7 @@
+import ./cache { Entry }
 import ./parser { parse }
 import ./score { Fill }
+import ./simulation { PickerChange }
 
 // Returns the gauge of the scenario's first picker.
 fn measured(lines: [Str], seed: Int = 1) -> Gauge {
@@ -79,6 +81,24 @@ test "an entry drops out only if it's good, and its picker is on, once that inst
   device = each("tv", "phone")
   expect measured([home, deaf_phone, "at 21817ms unplug {device}", "end 1m"]).drop_outs == 0
   expect measured([home, deaf_phone, "at 21818ms unplug {device}", "end 1m"]).drop_outs == 1
+}
+
+test "an entry that's renewed in the instant that it would expire doesn't drop out" {
+  var simulation = Simulation(parse("{home}\nend 5s"), 1), gauge = Gauge(1, "cast")
+  while simulation.advance() is not none {}
+
+  [entry] = simulation.picker_contents(1, 0, 5s) else panic("the phone has heard the television")
+  renewed = PickerChange {
+    device: 1,
+    kind: "cast",
+    before: [Entry { ..entry, expires: 5s }],
+    after: [entry],
+  }
+
+  gauge.see(renewed, 5s, simulation)
+  expect gauge.drop_outs == 0
+  gauge.see(PickerChange { ..renewed, after: [] }, 5s, simulation)
+  expect gauge.drop_outs == 1
 }
 
 test "an entry that's lost with a restart of its picker doesn't drop out" {
