@@ -4,8 +4,8 @@
 - **Is an entry good if another service of the same device now has its name?** A study says no, since
   the entry's own service was renamed. But a report shows only names and devices. So if one device
   offers two services of one kind and name, a reader can't always tell which of them an old entry
-  stands for, which rule 8 needs for `stale` and `drop-outs`. The alternatives are to call such an
-  entry good, or to have reports tell the two apart.
+  stands for, as rule 8 needs. The alternatives are to call such an entry good, or to have reports
+  tell the two apart.
 
 ## Rules that must always hold
 They hold with `--answer-all` too.

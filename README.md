@@ -8,6 +8,7 @@ the number of answers saved. The rules follow the ideas of Multicast DNS, but no
     stet build
     tmp/main examples/lounge.txt
     tmp/main examples/two-floors.txt --seed 7 --packets
+    tmp/main examples/lounge.txt --runs 1000 --answer-all
 
 `--seed` chooses the random waits and losses. `--packets` adds each packet, at the time that it
 arrives, and each saved answer, which is one that the service's own device withholds. `-` reads the
@@ -63,6 +64,44 @@ It prints:
         by the asker's copy   9
         by another reply      0
 
+## Studies
+`--runs N` runs N consecutive seeds, starting at `--seed`, and prints a study in place of the report.
+N is from 1 to 10000, the last seed has to be in range, and `--packets` can't go with it. For the
+scenario above, `--runs 1000` prints:
+
+    Seeds 1 to 1000
+
+    phone's cast picker    median       p95       max  seed
+      fill from 0.000s     0.897s    1.164s    3.122s   213
+      missing              1.987s    3.025s   22.134s   858
+      stale              100.147s  100.466s  101.676s   542
+      doubled              0.000s    0.000s    0.885s   542
+      wrong              102.120s  103.283s  112.841s   858
+      drop-outs                 0         0         0     1
+
+    Traffic          median  p95  max  seed
+      packets sent       24   27   31    57
+      answers sent        1    2    4   150
+      answers saved       9   10   10     2
+
+| Row | Meaning |
+|-|-|
+| `fill from TIME` | How long until nothing was missing, once the device got power or a join enlarged its network. It's `never` if the power went or the run ended first, which ranks above any time. |
+| `missing` | The time in which some service within reach had no good entry. |
+| `stale` | The time in which some entry wasn't good. |
+| `doubled` | The time in which two entries had names that would clash. |
+| `wrong` | The time in which any of those three held, counted once. |
+| `drop-outs` | How many times an entry expired while it was good. |
+
+A service is within reach if it has power and is on the picker's network, and an entry is good if
+its service is using that name. NOTES.md has the details. With a row's N values sorted upward,
+`median` is at place N × 0.5 and `p95` at N × 0.95, both rounded up. `seed` is the lowest that gave
+`max`, so `--seed` replays that run.
+
+`--answer-all` shows what withholding buys, in a study or an ordinary report. No copy and no packet
+then makes a device or a relay withhold an answer, so the only saving is one reply for several
+askers.
+
 ## Scenarios
 | Line | Meaning |
 |-|-|
@@ -86,10 +125,12 @@ with `#`. Declare a device before you name it or its network. NOTES.md has the d
   clash may never be settled, and the report lists it as open.
 - A replacement doesn't push an unplugged device out of pickers. A picker can show both under one
   name for up to the old one's whole lifetime, which is 75 minutes for a service offered for 75m.
+- A study keeps each row's value for every run. 10000 runs of a picker with 1000 fills take 170 MB.
 
 ## What's proved and what's tested
 The rules are numbered as in NOTES.md. The proofs are about one device and one call at a time, for
-any packet, any time and any state of the device. They don't cover a call that panics.
+any packet, any time and any state of the device, with or without `--answer-all`. Those of rules 8
+and 9 are about one call of the code that measures. They don't cover a call that panics.
 
 **1. One winner.** Of two services of one kind and name, exactly one beats the other, and both sides
 work out the same one. A device that hears a better claim in its rival's probe, announcement or
@@ -117,8 +158,10 @@ by then. Woken then, it sends every answer that it owes and can still give. If a
 packet cancels an answer for one of its own services, it remembers that until it loses power or
 hears that asker's next query of the kind, and no other device's packet can cancel the answer to
 that query. Nor can one cancel an answer that's asked for while the same asker's earlier one could
-still be left to a relay. Only tested: that the simulation does wake it, a relay's shorter wait,
-that a device does withhold an answer whenever it may, and the counts of saved answers.
+still be left to a relay. A device that answers all owes an answer whatever the asker's copy says,
+and no packet cancels it. Only tested: that the simulation does wake it, a relay's shorter wait,
+that without `--answer-all` a device does withhold an answer whenever it may, that the option
+reaches each device and stays set, and the counts of saved answers.
 
 **4. Probing first.** A device announces or answers for its own service only once the name is in
 use, and that takes three probes since it last lost a name or was plugged in. That the probes go out
@@ -133,6 +176,20 @@ device keeps its pickers, and sends just the queries that they make, is only tes
 **7. The same report.** The compiler checks that parsing, the run and the report use no clock, file
 or outside random number. That a seed repeats its run is tested.
 
+**8. A study's figures.** The compiler checks that measuring only reads a run, and that a study uses
+no clock, file or outside random number. It's proved that no run ranks above a row's `max`, and that
+the run that's picked for `seed` is the first to give it. The rest is only tested: src/reader.tests
+works out whole studies of random homes from the text of their ordinary reports. In those homes, no
+device has two services that want one name (see NOTES.md's open question). That a study takes about
+as long as its reports was measured by hand.
+
+**9. Missing time.** When a picker is judged for a service, it's marked as lacking it just if it has
+power, the service is within reach and it has no good entry. When a fill starts, every such service
+is marked. While any is marked, all of the time that passes counts as missing and wrong, and no fill
+is given a time. `wrong` is at least each of the other three times, and at most their sum. Only
+tested: that a picker is judged again whenever something changes, that its entries are copied
+rightly, which networks are joined, when fills start, what's stale or doubled, and the drop-outs.
+
 The network, the parser and the report's wording are only tested, and so is that the simulation
 gives each device the right packets and the right time.
 
@@ -142,11 +199,15 @@ whose pickers seldom hear the relays. It holds every event against a separate mo
 of the network: who hears each packet and when, what each picker shows, who gives way, the cause of
 each announcement and goodbye, each reply and its deadline, each withheld answer (a relay's
 uncounted ones too), the totals, and rule 5's times. The model takes the network's word only for
-which packets a loss between 0% and 100% takes. src/simulation.tests comes close to each of rule 5's
-first three times. test/crowd.sh runs 100 devices that all want one name.
+which packets a loss between 0% and 100% takes. Each kind of home also runs with `--answer-all`.
+There, if a relay's copy grows too old and is renewed within one wait, the model lets it answer the
+earlier askers or not, since no event shows when that wait ended. src/simulation.tests comes close
+to each of rule 5's first three times. test/crowd.sh runs 100 devices that all want one name, and
+test/study.sh runs 10000 seeds.
 
 ## The code
 src/device.stet is one node, made of offer (names), responder (answers), picker and cache. It takes
 packets and the time, and does no input or output. src/device_terms.stet defines the terms of its
 claims. src/network.stet and src/simulation.stet run the nodes, and src/timeline.stet and
-src/summary.stet write the report.
+src/summary.stet write the report. src/study.stet writes a study. For each run, its meter passes the
+events to a gauge for each picker, which judges it and keeps its score.
