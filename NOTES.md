@@ -1,11 +1,7 @@
 # Notes
 
 ## Open questions
-- **Is an entry good if another service of the same device now has its name?** A study says no, since
-  the entry's own service was renamed. But a report shows only names and devices. So if one device
-  offers two services of one kind and name, a reader can't always tell which of them an old entry
-  stands for, as rule 8 needs. The alternatives are to call such an entry good, or to have reports
-  tell the two apart.
+None.
 
 ## Rules that must always hold
 They hold with `--answer-all` too.
@@ -25,12 +21,16 @@ They hold with `--answer-all` too.
    - A service whose device has gone leaves within its lifetime.
    - All of that is over within the longest lifetime of the picker's kind or, if it's more, 61 s
      and a second for each service of the kind.
-6. A picker never asks more than once a second.
+6. A picker never asks more than once a second, however often it's rescanned.
 7. The same scenario, seed and options always give the same report.
-8. Every figure in a study follows from the ordinary reports of its seeds. Measuring never changes a
-   run, and no run affects another.
+8. Every figure in a study follows from the ordinary reports of its seeds, except where a report
+   can't tell apart two services of one name on one device. Measuring never changes a run, and no
+   run affects another.
 9. While a picker lacks a good entry for a service within reach, that time counts as missing and
    wrong, and no fill ends.
+10. After a rescan, a picker shows only services that it has heard of since. It still remembers
+    goodbyes, so a relay can't bring back a service whose goodbye it has heard.
+11. No rescan goes without a query after it, unless the power goes or the run ends first.
 
 ## Other rules
 - "Enough lifetime" is half of the service's full lifetime or more, as in Multicast DNS (RFC 6762,
@@ -43,7 +43,7 @@ They hold with `--answer-all` too.
   next speaks or a picker of that kind asks, so with no such picker it can stay open. The report lists
   any clash that's still open.
 - A replacement doesn't push an unplugged device out of pickers, so a picker can show both under one
-  name until the old one's lifetime runs out.
+  name until the old one's lifetime runs out or the picker is rescanned.
 - A packet takes 5 ms. Its sender hears it too, and never misses it, so a device's picker lists its
   own services.
 - A device waits up to 250 ms, probes three times 250 ms apart, and 250 ms later announces twice, a
@@ -62,6 +62,15 @@ They hold with `--answer-all` too.
   service has about 20%, 15%, 10% and 5% of its lifetime left.
 - A device that's plugged in again has new pickers, which don't know when the old ones last asked.
   So it can ask twice within a second.
+- A rescan empties each of the device's pickers. Each asks at once, or a second after its last query
+  if that's later, and its gaps then double from 1 s again. Rescans that come before that query share
+  it.
+- A rescanned picker also remembers which of a service's claims is the latest. So a relay can't bring
+  back one from before a renaming or a restart, even if the picker heard no goodbye for it.
+- A rescan keeps the device's names, the answers that it owes and its copies as a relay. Its pickers
+  get those names and copies back as anyone's would, from the reply to their query.
+- The timeline shows a picker as it is once an instant is over. So an entry that's heard again in the
+  instant of a rescan isn't shown to go.
 - A device that shuts down while it's still probing says no goodbye, so a picker that knew it before
   it was last unplugged shows it until its lifetime runs out.
 - A lifetime under 5 s is refused, since a picker that asks once a second couldn't be sure to renew it.
@@ -92,6 +101,8 @@ They hold with `--answer-all` too.
 - Steps at the same time happen in the order written, before that instant's packets. Plugging in a
   device that's on, or turning off one that's off, is a mistake in the scenario. Joining networks
   that are already joined does nothing.
+- Rescanning a device that browses nothing is a mistake too ("has no picker"), and otherwise so is
+  rescanning one that has no power at that step ("is off by then").
 - Each `lose` line has its own chance to lose a packet. Its period includes the start but not the end,
   and goes by when the packet arrives.
 - With `--answer-all`, neither the asker's copy nor any packet, even the device's own, makes a device
@@ -106,11 +117,13 @@ They hold with `--answer-all` too.
 - A service of its kind is within reach if its device has power and is on the picker's network or one
   joined to it, whatever is being lost. That includes the device's own, and one that's still probing.
 - An entry is good if its service is using that name now: from its "offers" line until it's renamed
-  or loses power. So an old entry is good again once a restarted service offers the same name.
-- A fill starts whenever the device gets power, and whenever a join enlarges its network while it has
-  power, even by a network with nothing to offer. Starts at one instant are one fill, and there's none
-  if that instant leaves the device off. Fills may overlap.
+  or loses power. So an old entry is good again once a restarted service offers the same name. It
+  isn't good just because another service of the same device now has that name.
+- A fill starts whenever the device gets power or is rescanned, and whenever a join enlarges its
+  network while it has power, even by a network with nothing to offer. Starts at one instant are one
+  fill, and there's none if that instant leaves the device off. Fills may overlap.
 - A fill is `never` if the power goes first, even if it's back in the same instant, or if the run ends
   first, even at 0s.
 - A drop-out is a "has expired" line for an entry that's good, in a picker that has power, once that
-  instant's events are done.
+  instant's events are done. An entry that a rescan removes "is gone", and so isn't one, unless its
+  lifetime is up at that very instant.
