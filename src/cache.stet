@@ -50,6 +50,12 @@ pub fn Cache.hear_goodbye(edit self, service: Service, now: Time) {
   @merge(Entry { service, expires: now, is_withdrawn: true })
 }
 
+// Each service has to be heard of again. Its entry stays, since that may be all that's left of a
+// goodbye for an earlier claim.
+pub fn Cache.expire_all(edit self, now: Time) {
+  for _, edit entry in @entries { entry.expires = min(entry.expires, now) }
+}
+
 pub fn Cache.live_entries(self, now: Time) -> List<Entry> {
   claim every entry in result { now < entry.expires and not entry.is_withdrawn }
   claim every entry in result { @entries.values().has(entry) }

@@ -45,3 +45,22 @@ test "after a goodbye, only a new claim brings a service back" {
   cache.hear(Record.fresh(cast(0, since: 4s)), 5s)
   expect cache.names(5s) == ["TV"]
 }
+
+test "a service that was made to expire comes back with any copy that's heard" {
+  var cache = Cache()
+  cache.hear(Record.fresh(cast(0)), transit)
+  cache.expire_all(10s)
+  expect cache.names(10s).is_empty()
+
+  cache.hear(Record { service: cast(0), left: 1s }, 10s + transit)
+  expect cache.records(10s + transit) == [Record { service: cast(0), left: 1s - transit }]
+}
+
+test "a goodbye outlasts that, even if a new claim has taken its place" {
+  var cache = Cache()
+  cache.hear_goodbye(cast(0), 2s)
+  if each(false, true) { cache.hear(Record.fresh(cast(0, "TV (2)", since: 2s)), 3s) }
+  cache.expire_all(4s)
+  cache.hear(Record.fresh(cast(0)), 5s)
+  expect cache.names(5s).is_empty()
+}

@@ -117,6 +117,13 @@ pub fn Device.shut_down(edit self, now: Time) -> List<Act> {
   goodbyes
 }
 
+// The viewer has pressed "Search again".
+pub fn Device.rescan(edit self, now: Time) {
+  require @is_on
+
+  for edit picker in @pickers { picker.rescan(now) }
+}
+
 pub fn Device.services_in_use(self) -> List<Service> {
   if not @is_on { return [] }
   @offers.filter_map(offer => if offer.is_in_use() { offer.service } else { none })

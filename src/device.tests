@@ -121,6 +121,22 @@ test "a picker forgets what it showed when the power goes" {
   expect device.pickers[0].contents(12s).is_empty()
 }
 
+test "a rescan empties every picker, and leaves the names, the debts and a relay's copies" {
+  var device = established(Setup { ..television, picker_kinds: ["cast", "audio"], is_relay: true })
+  own = device.offers[0].service
+  radio = Service { ..cast(0, "Radio"), kind: "audio" }
+  _ = device.hear(0, :reply([Record.fresh(radio)]), 15s)
+  _ = device.hear(1, :announcement(own), 15s)
+  for kind in ["cast", "audio"] { _ = device.hear(2, query(kind), 15s) }
+  expect device.pickers.all(picker => picker.contents(15s).size == 1)
+
+  device.rescan(15s)
+  expect device.pickers.all(picker => picker.contents(15s).is_empty())
+  expect device.wake(15s) == [:send(query("cast")), :send(query("audio"))]
+  [:send(:reply(records))] = device.run(15s, 16s) else panic("it still owes a reply")
+  expect records.map(record => record.service) == [own, radio]
+}
+
 test "a relay answers with the lifetime that's left, while that's enough" {
   var relay = plugged_in(Setup { is_relay: true })
   _ = relay.hear(0, :announcement(cast(0)), 10005ms)

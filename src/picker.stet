@@ -46,6 +46,16 @@ pub fn Picker.hear_goodbye(edit self, service: Service, now: Time) {
   if service.kind == @kind { @cache.hear_goodbye(service, now) }
 }
 
+// Empties the picker and starts its queries again. The first still waits for the shortest gap since
+// the last one.
+pub fn Picker.rescan(edit self, now: Time) {
+  claim @last_asked == old @last_asked
+
+  @cache.expire_all(now)
+  @regular_due = min(@regular_due, now)
+  @gap = shortest_gap
+}
+
 // What the picker shows, in order of name.
 pub fn Picker.contents(self, now: Time) -> List<Entry> {
   claim every entry in result { now < entry.expires and not entry.is_withdrawn }

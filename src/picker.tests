@@ -69,3 +69,24 @@ test "many dying services cause no more than a query a second" {
   asked = picker.run(0s, 120s)
   for at in 1..asked.size { expect asked[at] - asked[at - 1] >= 1s }
 }
+
+test "a rescan empties a picker, which asks at once and slows down afresh" (seed: Int) {
+  var picker = opened(seed)
+  picker.hear(Record.fresh(Service { ..cast(0), lifetime: 75m }), transit)
+  at = each(0s, 10s, 200s)
+  _ = picker.run(0s, at)
+  picker.rescan(at)
+  expect picker.contents(at).is_empty()
+  expect picker.run(at, at + 2m).map(asked => asked - at) == [0s, 1s, 3s, 7s, 15s, 31s, 63s]
+}
+
+test "rescans within a second of a query share one query, when that second is up" {
+  var picker = opened()
+  expect picker.wake(10s) is not none
+  for at in [10s, 10500ms, 10999ms] {
+    picker.rescan(at)
+    expect picker.wake(at) is none
+  }
+
+  expect picker.run(10999ms, 20s) == [11s, 12s, 14s, 18s]
+}
