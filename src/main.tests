@@ -484,3 +484,95 @@ test "every figure in a study follows from the ordinary reports of its seeds" (
       == expected_study(parser.parse(home), ordinary, first_seed)
   })
 }
+
+test "a rescan clears a replaced television from that device's picker alone" with scenarios {
+  input = """
+    device tv on lounge
+      offers cast "Living Room" for 75m
+    device new-tv on lounge unplugged
+      offers cast "Living Room" for 75m
+    device phone on lounge
+      browses cast
+    device tablet on lounge
+      browses cast
+    at 10s unplug tv
+    at 20s plug new-tv
+    at 50s rescan phone
+    end 2m
+    """
+  expect_report(input, "rescan-replaced.txt")
+}
+
+test "a rescan asks at once, and finds what a join has brought" with scenarios {
+  input = """
+    device tv on upstairs
+      offers cast "Bedroom" for 75m
+    device phone on downstairs
+      browses cast
+    at 9s join upstairs downstairs
+    at 10s rescan phone
+    end 20s
+    """
+  expect_report(input, "rescan-join.txt", "- --packets")
+}
+
+test "a rescan empties each of a device's pickers, and its own service comes back" with scenarios {
+  input = """
+    device tv on lounge
+      offers cast "Living Room" for 75m
+      browses cast
+      browses audio
+    device speaker on lounge
+      offers audio "Kitchen" for 75m
+    at 20s rescan tv
+    end 30s
+    """
+  expect_report(input, "rescan-two-pickers.txt")
+}
+
+test "after a rescan, a relay brings back what was unplugged, but not what said goodbye"
+    with scenarios {
+  input = """
+    device tv on lounge
+      offers cast "Living Room" for 75m
+    device speaker on lounge
+      offers cast "Kitchen" for 75m
+    device hub on lounge
+      relays
+    device phone on lounge
+      browses cast
+    lose 100% from tv to hub between 10s and 11s
+    at 10s shutdown tv
+    at 12s unplug speaker
+    at 20s rescan phone
+    end 30s
+    """
+  expect_report(input, "rescan-relay.txt")
+}
+
+test "a rescan whose queries are lost leaves the picker empty until one gets through"
+    with scenarios {
+  input = """
+    device tv on lounge
+      offers cast "Living Room" for 75m
+    device phone on lounge
+      browses cast
+    lose 100% from phone between 20s and 22s
+    at 20s rescan phone
+    end 30s
+    """
+  expect_report(input, "rescan-lost.txt")
+}
+
+test "a rescan with no power or no picker is a mistake in its line" with scenarios {
+  off =
+    "device phone on lounge\n  browses cast\nat 10s unplug phone\nat 10s rescan phone\nend 30s\n"
+  no_picker =
+    "device tv on lounge\n  offers cast \"Living Room\" for 75m\nat 10s rescan tv\nend 30s\n"
+  with_tool(() => {
+    expect run_command("-", input: off)
+      == CommandResult { exit_code: 1, stderr: "livingroom: line 4: phone is off by then\n" }
+    expect run_command("-", input: no_picker)
+      == CommandResult { exit_code: 1, stderr: "livingroom: line 3: tv has no picker\n" }
+  })
+}

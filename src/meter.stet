@@ -53,6 +53,7 @@ fn Meter.watch_step(edit self, action: Action, now: Time, simulation: Simulation
 
       for offer in simulation.device(address).offers { @judge(offer.service, now, simulation) }
     }
+    :rescan(_) => {}
     :join(_, _) => {
       sizes = simulation.network.sizes()
       for address, size in sizes {

@@ -90,9 +90,11 @@ fn Parser.read_step(self, words: [Text]) -> Step {
     [_, "plug", name] => :plug_in(@address(name))
     [_, "unplug", name] => :unplug(@address(name))
     [_, "shutdown", name] => :shut_down(@address(name))
+    [_, "rescan", name] => :rescan(@address(name))
     [_, "join", first, second] => :join(@network(first), @network(second))
-    else =>
-      fail problem("expected: at TIME plug|unplug|shutdown DEVICE, or at TIME join NETWORK NETWORK")
+    else => fail problem(
+      "expected: at TIME plug|unplug|shutdown|rescan DEVICE, or at TIME join NETWORK NETWORK"
+    )
   }
 
   Step { at: read_time(words[0]), action }
@@ -170,6 +172,10 @@ fn Parser.finish(self) -> Scenario {
     (address, turns_on) = match step.action {
       :plug_in(address) => (address, true)
       :unplug(address) | :shut_down(address) => (address, false)
+      :rescan(address) => {
+        check_rescan(@members[address], is_on[address], line)
+        continue
+      }
       :join(_, _) => continue
     }
 
@@ -182,4 +188,14 @@ fn Parser.finish(self) -> Scenario {
   }
 
   Scenario { networks: @networks, members: @members, steps, losses: @losses, end }
+}
+
+fn check_rescan(member: Member, is_on: Bool, line: Int) {
+  if member.setup.picker_kinds.is_empty() {
+    fail Mistake { line, message: "{member.name} has no picker" }
+  }
+
+  if not is_on {
+    fail Mistake { line, message: "{member.name} is off by then" }
+  }
 }

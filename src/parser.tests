@@ -13,6 +13,7 @@ test "every kind of line is read, and steps are put in order" {
     at 1.5s plug phone
     at 1m join lounge loft
     at 1m10s shutdown phone
+    at 1m rescan phone
     lose 10%
     lose 100% from tv to phone between 5s and 6s
     end 5m
@@ -33,6 +34,7 @@ test "every kind of line is read, and steps are put in order" {
       Step { at: 1500ms, action: :plug_in(1) },
       Step { at: 60s, action: :unplug(0) },
       Step { at: 60s, action: :join(0, 1) },
+      Step { at: 60s, action: :rescan(1) },
       Step { at: 70s, action: :shut_down(1) },
     ],
     losses: [
@@ -76,8 +78,12 @@ test mistake_in {
   "lose 5% between 2s and 2s"          => "the period has to end after it starts"
   "lose 5"                             => "expected: lose N% [from DEVICE] [to DEVICE] [between TIME and TIME]"
   "browses"                            => "expected: browses KIND"
-  "at 1s"                              => "expected: at TIME plug|unplug|shutdown DEVICE, or at TIME join NETWORK NETWORK"
+  "at 1s"                              => "expected: at TIME plug|unplug|shutdown|rescan DEVICE, or at TIME join NETWORK NETWORK"
   "at 9s unplug tv\nat 8s shutdown tv" => "tv is already off by then"
+  "at 1s rescan radio"                 => "no device above is named radio"
+  "at 1m rescan tv"                    => "this isn't before the end"
+  "at 9s rescan tv\nat 8s shutdown tv" => "tv is off by then"
+  "at 9s rescan tv\nat 9s unplug tv"   => "nothing"
   "end"                                => "expected: end TIME"
   "end 2m"                             => "the end is given twice"
 }
@@ -89,4 +95,15 @@ test "a service needs a device, and a scenario needs an end" {
   }
 
   expect parse("") fails Mistake { line: none, .. }
+}
+
+test "a rescan needs a picker, which may be given below it, and then power" {
+  start = "end 1m\ndevice tv on lounge unplugged\nat 1s rescan tv\n"
+  expect parse(start) fails Mistake { line: 3, message: "tv has no picker" }
+  expect parse("{start}browses cast\nat 1s plug tv") fails Mistake {
+    line: 3,
+    message: "tv is off by then",
+  }
+
+  expect parse("{start}browses cast\nat 0s plug tv") succeeds
 }

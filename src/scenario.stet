@@ -13,6 +13,7 @@ pub type Action =
   | plug_in(Address)
   | unplug(Address)
   | shut_down(Address)
+  | rescan(Address)
   | join(NetworkId, NetworkId)
 
 pub data Step { at: Time, action: Action }

@@ -99,6 +99,10 @@ fn Simulation.take_step(edit self, action: Action, edit instant: Instant) {
     }
     :shut_down(address) =>
       @carry_out(address, @nodes[address].device.shut_down(instant.now), edit instant)
+    :rescan(address) => {
+      @nodes[address].device.rescan(instant.now)
+      @carry_out(address, [], edit instant)
+    }
     :join(first, second) => @network.join(first, second)
   }
 }

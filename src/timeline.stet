@@ -50,6 +50,7 @@ fn Timeline.describe_step(self, action: Action) -> (Text, Text) {
     :plug_in(address) => (@name(address), "is plugged in")
     :unplug(address) => (@name(address), "is unplugged")
     :shut_down(address) => (@name(address), "shuts down")
+    :rescan(address) => (@name(address), "rescans")
     :join(first, second) => {
       ("", "networks {@scenario.networks[first]} and {@scenario.networks[second]} are joined")
     }

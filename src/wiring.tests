@@ -39,6 +39,7 @@ pub fn Wiring.watch_step(edit self, action: Action, now: Time) {
   match action {
     :plug_in(address) => @is_on[address] = true
     :unplug(address) | :shut_down(address) => @is_on[address] = false
+    :rescan(_) => {}
     :join(first, second) => {
       joined = @neighbors.keys().filter_map(((a, b)) => {
         network = @scenario.members[a].network
