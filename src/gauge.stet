@@ -89,7 +89,8 @@ fn mark(edit ids: Set<ServiceId>, id: ServiceId, belongs: Bool) {
   if belongs { ids.add(id) } else { _ = ids.swap_remove(id) }
 }
 
-// The device has got power, or its network has grown, so any service may have come within reach.
+// The device has got power, its network has grown or it has rescanned. In the first two cases, any
+// service may have come within reach.
 pub fn Gauge.start_fill(edit self, now: Time, simulation: Simulation) {
   claim @counts_what_was_lacking(old self, now)
   claim every device in 0..simulation.scenario.members.size {

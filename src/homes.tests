@@ -1,6 +1,7 @@
 // Scenarios for the audit and for studies: random homes, and the ones in which the audit has found
 // something.
 import random { Rng }
+import ./parser { parse }
 import ./service { Address, Time }
 
 fn pick(edit rng: Rng, choices: [Str]) -> Text { choices[rng.below(choices.size)] }
@@ -165,6 +166,29 @@ pub fn random_busy_home(seed: Int) -> Text {
   }
 
   text + "lose {pick(edit rng, ["0", "30", "70"])}%\nlose 100% to d1 between 3s and 12s\n"
+}
+
+// Adds rescans to a home, in bursts that start at one of its steps or somewhere before it. A rescan
+// may go on any line, so it comes before or after the other steps of its instant. Those that would
+// be mistakes are left out.
+pub fn with_rescans(home: Str, seed: Int) -> Text {
+  var rng = random.stream(seed, 1), lines = home.lines().map(line => "{line}")
+  scenario = parse(home)
+  step_times_ms = scenario.steps.map(step => step.at.ms()) + [0, 5000]
+  for member in scenario.members.filter(member => not member.setup.picker_kinds.is_empty()) {
+    for _ in 0..rng.between(1, 4) {
+      var at = step_times_ms[rng.below(step_times_ms.size)]
+      if rng.chance(0.5) { at = rng.below(at + 1) }
+      for _ in 0..rng.between(1, 3) {
+        place = rng.between(1, lines.size)
+        lines.insert(place, "at {at}ms rescan {member.name}")
+        _ = parse(lines.join("\n")) catch _ { _ = lines.remove(place) }
+        at += rng.below([10, 150, 1200][rng.below(3)])
+      }
+    }
+  }
+
+  lines.join("\n") + "\n"
 }
 
 // The first television misses the second's probes and announcements, but the picker hears both.

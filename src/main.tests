@@ -465,14 +465,7 @@ test "a study can have 10000 runs, and reach either end of the seeds" with scena
 
 type FewRuns = Int where 1 <= it <= 4
 
-test "every figure in a study follows from the ordinary reports of its seeds" (
-  seed: Int,
-  first_seed: i32,
-  run_count: FewRuns,
-  answers_all: Bool,
-) with scenarios {
-  set_time_limit(120s)
-  home = homes.random_busy_home(seed)
+fn expect_study_to_follow(home: Str, first_seed: i32, run_count: FewRuns, answers_all: Bool) {
   command = if answers_all { "- --answer-all" } else { "-" }
   with_tool(() => {
     ordinary = List.filled_by(run_count, run => {
@@ -483,6 +476,27 @@ test "every figure in a study follows from the ordinary reports of its seeds" (
     expect printed.lines().map(line => line.words().list().join(" "))
       == expected_study(parser.parse(home), ordinary, first_seed)
   })
+}
+
+test "every figure in a study follows from the ordinary reports of its seeds" (
+  seed: Int,
+  first_seed: i32,
+  run_count: FewRuns,
+  answers_all: Bool,
+) with scenarios {
+  set_time_limit(120s)
+  expect_study_to_follow(homes.random_busy_home(seed), first_seed, run_count, answers_all)
+}
+
+test "so does every figure in a study with rescans" (
+  seed: Int,
+  first_seed: i32,
+  run_count: FewRuns,
+  answers_all: Bool,
+) with scenarios {
+  set_time_limit(120s)
+  home = homes.with_rescans(homes.random_busy_home(seed), seed)
+  expect_study_to_follow(home, first_seed, run_count, answers_all)
 }
 
 test "a rescan clears a replaced television from that device's picker alone" with scenarios {
@@ -575,4 +589,19 @@ test "a rescan with no power or no picker is a mistake in its line" with scenari
     expect run_command("-", input: no_picker)
       == CommandResult { exit_code: 1, stderr: "livingroom: line 3: tv has no picker\n" }
   })
+}
+
+test "a study has a fill for a rescan, and no drop-out" with scenarios {
+  input = """
+    device tv on lounge
+      offers cast "Living Room" for 75m
+    device speaker on lounge
+      offers cast "Kitchen" for 75m
+    device phone on lounge
+      browses cast
+    at 10s unplug tv
+    at 50s rescan phone
+    end 2m
+    """
+  expect_report(input, "study-rescan.txt", "- --runs 20")
 }

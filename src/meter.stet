@@ -53,7 +53,7 @@ fn Meter.watch_step(edit self, action: Action, now: Time, simulation: Simulation
 
       for offer in simulation.device(address).offers { @judge(offer.service, now, simulation) }
     }
-    :rescan(_) => {}
+    :rescan(address) => for edit gauge in @gauges[address] { gauge.start_fill(now, simulation) }
     :join(_, _) => {
       sizes = simulation.network.sizes()
       for address, size in sizes {

@@ -67,6 +67,29 @@ test "an instant starts one fill at most, and none if it leaves the device off" 
   expect fill_starts([home, "at 0s unplug phone", "end 1m"]).is_empty()
 }
 
+test "a rescan starts a fill, under the rules for any other" {
+  rescan = "at 5s rescan phone"
+  expect fill_starts([home, rescan, "at 5001ms rescan phone", "end 1m"]) == [0s, 5s, 5001ms]
+  expect fill_starts([home, loft, rescan, "at 5s join n loft", rescan, "end 1m"]) == [0s, 5s]
+  expect fill_starts([home, "at 0s rescan phone", "end 1m"]) == [0s]
+  expect fill_starts([home, rescan, "at 5s unplug phone", "end 1m"]) == [0s]
+}
+
+test "a rescan doesn't end a fill that's under way" {
+  expect measured([home, "at 500ms rescan phone", "end 1m"]).score.fills()
+    == [Fill { from: 0s, took: 822ms }, Fill { from: 500ms, took: 322ms }]
+}
+
+test "an entry that's heard again in the instant of a rescan is never missing" {
+  score = measured([home, "at 1822ms rescan phone", "end 1m"]).score
+  expect score.fills()[1] == Fill { from: 1822ms, took: 0s } and score.missing == 822ms
+}
+
+test "an entry that a rescan removes drops out only if its lifetime is up" {
+  expect measured([home, deaf_phone, "at 21816ms rescan phone", "end 1m"]).drop_outs == 0
+  expect measured([home, deaf_phone, "at 21817ms rescan phone", "end 1m"]).drop_outs == 1
+}
+
 test "an old entry is good again once its service offers the name, though that isn't heard" {
   score = measured([home, deaf_phone, "at 5s unplug tv", "at 8s plug tv", "end 20s"]).score
   probing = score.stale - 3s

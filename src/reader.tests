@@ -48,6 +48,7 @@ fn Scene.read_row(edit self, scenario: Scenario, words: [Str], name: Str) {
       @stopped.add(device)
       @in_use.retain(named => named.device != device)
     }
+    ["rescans"] => @started.add(device)
     [first, "and", second, "are", "joined"] => @join(scenario, first, second)
     ["offers", kind] => @in_use.push(Named { device, kind, name })
     ["renames", kind] => @in_use.retain(named => named != Named { device, kind, name })
