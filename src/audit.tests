@@ -24,10 +24,13 @@ data Wanted {
 // What the auditor knows of one device, since it was last plugged in.
 data Watched {
   plugged_in: Time = 0s,
-  expiries: Map<Service, Time> = Map(),  // the latest of all the copies heard
+  expiries: Map<Service, Time> = Map(),         // the latest of all the copies heard
+  picker_expiries: Map<Service, Time> = Map(),  // the same, of those heard since the last rescan
   goodbyes: Set<Service> = Set(),
   shown: Map<Text, Set<Text>> = Map(),  // by kind
   last_asked: Map<Text, Time> = Map(),  // by kind
+  rescanned: Time? = none,
+  asks_since_rescan: Map<Text, Int> = Map(),  // by kind
   probes: List<Service> = [],
   in_use: List<Service> = [],
   owed: List<Wanted> = [],
@@ -87,10 +90,10 @@ fn records_in(packet: Packet) -> List<Record> {
 }
 
 // A device believes in each service under the latest name heard, until a goodbye or its last copy
-// expires. Returns those, with the lifetime that's left.
-fn Watched.copies(self, now: Time) -> List<Record> {
+// expires. Returns those, with the lifetime that's left. `expiries` has the copies that count.
+fn Watched.copies(self, expiries: Map<Service, Time>, now: Time) -> List<Record> {
   heard_of = @expiries.keys() + @goodbyes.keys()
-  @expiries.filter_map((service, expires) => {
+  expiries.filter_map((service, expires) => {
     is_replaced = heard_of.any(other => other.id == service.id and other.since > service.since)
     if is_replaced or @goodbyes.has(service) or expires <= now { return none }
     Record { service, left: expires - now }
@@ -98,7 +101,17 @@ fn Watched.copies(self, now: Time) -> List<Record> {
 }
 
 fn Watched.should_show(self, kind: Str, now: Time) -> List<Service> {
-  @copies(now).map(record => record.service).filter(service => service.kind == kind)
+  @copies(@picker_expiries, now)
+    .map(record => record.service)
+    .filter(service => service.kind == kind)
+}
+
+// The latest time for a picker's next query.
+fn Watched.query_deadline(self, kind: Str) -> Time {
+  asked = @last_asked.get(kind) else return @rescanned else (@plugged_in + 120ms)
+  rescanned = @rescanned else return asked + 60s
+  count = @asks_since_rescan.get(kind) else return max(rescanned, asked + 1s)
+  asked + ([1s, 2s, 4s, 8s, 16s, 32s].get(count - 1) else 60s)
 }
 
 // What a device can answer with: its own names, and a relay's copies that have half left.
@@ -106,7 +119,8 @@ fn Auditor.answers(self, address: Address, now: Time) -> List<Record> {
   device = @devices[address]
   own = device.in_use.map(service => Record { service, left: service.lifetime })
   if not @scenario.members[address].setup.is_relay { return own }
-  own + device.copies(now).filter(held => held.service.id.device != address and is_half_fresh(held))
+  copies = device.copies(device.expiries, now)
+  own + copies.filter(held => held.service.id.device != address and is_half_fresh(held))
 }
 
 // Forgets the debts that the device can no longer pay, which are neither sent nor saved.
@@ -149,14 +163,7 @@ fn Auditor.check_pickers(self, now: Time) {
       expect (device.shown.get(kind) else Set<Text>())
         == Set.of(services.map(service => row(service)))
       for service in services { expect now < @promised[service] }
-
-      next_query = if device.last_asked.get(kind) is some(asked) {
-        asked + 60s
-      } else {
-        device.plugged_in + 120ms
-      }
-
-      expect now <= next_query or not @wiring.is_on[address]
+      expect now <= device.query_deadline(kind) or not @wiring.is_on[address]
     }
   }
 }
@@ -221,6 +228,13 @@ fn Auditor.watch_step(edit self, action: Action) {
   @wiring.watch_step(action, @now)
   @calm_since = @now
   if action is :plug_in(address) { @devices[address].plugged_in = @now }
+  if action is :rescan(address) {
+    edit device = @devices[address]
+    device.rescanned = @now
+    device.picker_expiries.clear()
+    device.asks_since_rescan.clear()
+  }
+
   if action is :shut_down(address) { @goodbyes_due.extend(@devices[address].in_use) }
   if action is :unplug(address) | :shut_down(address) {
     @devices[address] = Watched { shown: @devices[address].shown }
@@ -285,8 +299,8 @@ fn Auditor.watch_record(edit self, receiver: Address, sender: Address, record: R
     })
   }
 
-  edit expires = device.expiries.get_or_insert(record.service, 0s)
-  expires = max(expires, @now - 5ms + record.left)
+  add_copy(edit device.expiries, record, @now)
+  add_copy(edit device.picker_expiries, record, @now)
   if @answers_all or not is_half_fresh(record) { return }
   count = if record.service.id.device == receiver and sender != receiver {
     device.leave_to_relay(record.service)
@@ -295,6 +309,11 @@ fn Auditor.watch_record(edit self, receiver: Address, sender: Address, record: R
   }
 
   @withhold(receiver, :other_reply, record.service, count)
+}
+
+fn add_copy(edit expiries: Map<Service, Time>, record: Record, now: Time) {
+  edit expires = expiries.get_or_insert(record.service, 0s)
+  expires = max(expires, now - 5ms + record.left)
 }
 
 // Returns how many askers the device leaves to a relay that has answered for its own service.
@@ -396,7 +415,9 @@ fn Auditor.watch_query(edit self, address: Address, query: Query) {
   edit device = @devices[address]
   if device.last_asked.get(query.kind) is some(asked) { expect 1s <= @now - asked <= 60s }
   device.last_asked[query.kind] = @now
-  known = device.copies(@now).filter(record => record.service.kind == query.kind)
+  device.asks_since_rescan.increment(query.kind)
+  known =
+    device.copies(device.picker_expiries, @now).filter(record => record.service.kind == query.kind)
   expect query.known == Map.of(known, record => (record.service.id, record))
 }
 
@@ -581,6 +602,21 @@ test "with --answer-all, so does a home where a rival restarts" (seed: Int) {
 test "with --answer-all, so does a home whose relays are seldom heard" (seed: Int) {
   set_time_limit(120s)
   _ = audit(homes.random_unheard_relays(seed), seed, answers_all: true)
+}
+
+test "so does a home with rescans" (seed: Int, pace: homes.Pace, answers_all: Bool) {
+  set_time_limit(120s)
+  _ = audit(homes.with_rescans(homes.random_home(pace, seed), seed), seed, answers_all)
+}
+
+test "so does one with rescans whose relays are seldom heard" (seed: Int, answers_all: Bool) {
+  set_time_limit(120s)
+  _ = audit(homes.with_rescans(homes.random_unheard_relays(seed), seed), seed, answers_all)
+}
+
+test "so does one with rescans whose services all want one name" (seed: Int, answers_all: Bool) {
+  set_time_limit(120s)
+  _ = audit(homes.with_rescans(homes.random_rivals(seed), seed), seed, answers_all)
 }
 
 test "a home where only a picker has heard both rivals" {

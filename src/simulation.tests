@@ -186,3 +186,34 @@ test "an unplugged service shares its name with its replacement for a whole life
   outcome = outcome_of([devices, phone, "at 3s unplug old", "at 3s plug new", "end 2h"], seed)
   expect outcome.pickers is [_, (_, ["TV@0", "TV@1"]), (at, ["TV@1"])] and 75m < at <= 2s + 75m
 }
+
+const deaf_hub = "device hub on lounge\nrelays\nlose 100% to hub between 3s and 9s"
+
+// The hub holds the first claim. The phone hears the second, after a goodbye or without one.
+test "after a rescan, a relay can't bring back a claim that a later one replaced" (seed: Int) {
+  steps =
+    "at 3s {each("shutdown", "unplug")} tv\nat 4s plug tv\nat 8s unplug tv\nat 9s rescan phone"
+  outcome = outcome_of([tv, phone, deaf_hub, steps, "end 1m"], seed)
+  expect outcome.pickers.last() is some((at, [])) and at == 9s
+}
+
+test "a relay's own picker gets an unplugged service back from it after a rescan" (seed: Int) {
+  outcome =
+    outcome_of([tv, phone, "relays", "at 3s unplug tv", "at 5s rescan phone", "end 9s"], seed)
+  expect outcome.pickers is [_, (emptied, []), (refilled, ["TV@0"])]
+    and emptied == 5s
+    and 5010ms < refilled <= 5024ms
+}
+
+test "a viewer who keeps rescanning gets a query each second, and no more" (seed: Int) {
+  var home = "{phone}\nend 5s\n", asked = List<Time>()
+  for press in 0..50 { home.add("at {press * 100}ms rescan phone\n") }
+  var simulation = Simulation(parse(home), seed)
+  while simulation.advance() is some(instant) {
+    for event in instant.events {
+      if event is :act(_, :send(:query(_))) { asked.push(instant.now) }
+    }
+  }
+
+  expect asked == [0s, 1s, 2s, 3s, 4s]
+}
