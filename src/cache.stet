@@ -16,6 +16,19 @@ fn Entry.is_newer_than(self, other: Entry) -> Bool {
 // Each service has one entry, so a new name replaces the old one even if the goodbye was lost.
 // Dead entries are kept, so that stale news can't bring them back.
 pub type Cache { pub readonly entries: Map<ServiceId, Entry> }
+  claim every id, entry in @entries { entry.service.id == id }
+  claim every method { @rules_out_all_that(old self) }
+
+// The cache has heard a goodbye for this claim, or has heard of a later one.
+pub spec fn Cache.rules_out(self, service: Service) -> Bool {
+  @entries.get(service.id) is some(entry)
+    and (entry.service.since > service.since
+      or (entry.service.since == service.since and entry.is_withdrawn))
+}
+
+pub spec fn Cache.rules_out_all_that(self, before: Cache) -> Bool {
+  every service: Service { not before.rules_out(service) or @rules_out(service) }
+}
 
 pub fn Cache.new() -> Cache { Cache { entries: Map() } }
 
@@ -46,6 +59,7 @@ pub fn Cache.hear(edit self, record: Record, now: Time) {
 
 pub fn Cache.hear_goodbye(edit self, service: Service, now: Time) {
   claim every id, entry in @entries { (old @entries).get(id) == entry or entry.is_withdrawn }
+  claim @rules_out(service)
 
   @merge(Entry { service, expires: now, is_withdrawn: true })
 }
@@ -53,12 +67,15 @@ pub fn Cache.hear_goodbye(edit self, service: Service, now: Time) {
 // Each service has to be heard of again. Its entry stays, since that may be all that's left of a
 // goodbye for an earlier claim.
 pub fn Cache.expire_all(edit self, now: Time) {
+  claim every _, entry in @entries { entry.expires <= now }
+
   for _, edit entry in @entries { entry.expires = min(entry.expires, now) }
 }
 
 pub fn Cache.live_entries(self, now: Time) -> List<Entry> {
   claim every entry in result { now < entry.expires and not entry.is_withdrawn }
   claim every entry in result { @entries.values().has(entry) }
+  claim every entry in result { not @rules_out(entry.service) }
   claim every entry in @entries.values() {
     if now < entry.expires and not entry.is_withdrawn { result.has(entry) }
   }

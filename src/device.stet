@@ -120,6 +120,9 @@ pub fn Device.shut_down(edit self, now: Time) -> List<Act> {
 // The viewer has pressed "Search again".
 pub fn Device.rescan(edit self, now: Time) {
   require @is_on
+  claim identical(self, Device { ..old self, pickers: @pickers })
+  claim @pickers.size == (old @pickers).size
+  claim every at, before in old @pickers { @pickers[at].is_emptied(before, now) }
 
   for edit picker in @pickers { picker.rescan(now) }
 }

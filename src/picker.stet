@@ -46,10 +46,18 @@ pub fn Picker.hear_goodbye(edit self, service: Service, now: Time) {
   if service.kind == @kind { @cache.hear_goodbye(service, now) }
 }
 
+// The picker has nothing to show from now on, and has forgotten no goodbye.
+pub spec fn Picker.is_emptied(self, before: Picker, now: Time) -> Bool {
+  @kind == before.kind
+    and @cache.rules_out_all_that(before.cache)
+    and every _, entry in @cache.entries { entry.expires <= now }
+}
+
 // Empties the picker and starts its queries again. The first still waits for the shortest gap since
 // the last one.
 pub fn Picker.rescan(edit self, now: Time) {
   claim @last_asked == old @last_asked
+  claim @is_emptied(old self, now)
 
   @cache.expire_all(now)
   @regular_due = min(@regular_due, now)
