@@ -123,6 +123,8 @@ pub fn Device.rescan(edit self, now: Time) {
   claim identical(self, Device { ..old self, pickers: @pickers })
   claim @pickers.size == (old @pickers).size
   claim every at, before in old @pickers { @pickers[at].is_emptied(before, now) }
+  claim every picker in @pickers { picker.asks_at_once(now) }
+  claim @puts_off_no_query(old self)
 
   for edit picker in @pickers { picker.rescan(now) }
 }
@@ -153,6 +155,10 @@ pub fn Device.next_due(self, now: Time) -> Time? {
     }
   }
 
+  claim every picker in @pickers {
+    if @is_on { result is some(due) and due <= picker.deadline() }
+  }
+
   if not @is_on { return none }
   var times = @offers.filter_map(offer => offer.next_due())
   for picker in @pickers { times.push(picker.next_due(now)) }
@@ -175,6 +181,13 @@ pub fn Device.wake(edit self, now: Time) -> List<Act> {
   }
 
   claim @responder.left_to_relay == old @responder.left_to_relay
+
+  // Each picker's query is sent, or else isn't due yet and is no further off.
+  claim every at, before in old @pickers {
+    not @is_on
+      or asks_for(result, before.kind)
+      or (now < before.deadline() and @pickers[at].deadline() == before.deadline())
+  }
 
   // It neither passes on nor keeps a copy for longer than it was told.
   claim @may_do(result, now)
@@ -227,6 +240,8 @@ pub fn Device.hear(edit self, sender: Address, packet: Packet, now: Time) -> Lis
 
   // A copy lasts only as long as its packet says, counted from the sending.
   claim @is_renewed_only_by(old self, records_in(packet), now)
+
+  claim @puts_off_no_query(old self)
 
   // All that it sends at once is about the names that it was using.
   claim (old self).only_speaks_of_its_names(result)
@@ -378,6 +393,7 @@ fn Device.hear_record(edit self, sender: Address, record: Record, now: Time, edi
   claim all_respond(old @offers, @offers, acts, sender, :reply([record]), now)
   claim if @is_on { (old self).only_speaks_of_its_names(acts[(old acts).size..]) }
   claim @is_renewed_only_by(old self, [record], now)
+  claim @puts_off_no_query(old self)
   claim every service: Service {
     most_defenses(service, acts, @offers, now) <= most_defenses(service, old acts, old @offers, now)
   }

@@ -180,6 +180,16 @@ spec fn replies_with(acts: [Act], record: Record) -> Bool {
   any act in acts { act is :send(:reply(records)) and records.has(record) }
 }
 
+spec fn asks_for(acts: [Act], kind: Str) -> Bool {
+  any act in acts { act is :send(:query(query)) and query.kind == kind }
+}
+
+spec fn Device.puts_off_no_query(self, before: Device) -> Bool {
+  @pickers.size == before.pickers.size and every at, picker in @pickers {
+    picker.kind == before.pickers[at].kind and picker.deadline() <= before.pickers[at].deadline()
+  }
+}
+
 // No record that's sent says more than the device knows, and no name is used before its probing
 // ends.
 spec fn Device.may_send(self, packet: Packet, now: Time) -> Bool {

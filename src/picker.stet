@@ -32,15 +32,25 @@ pub fn Picker.open(kind: Str, now: Time, edit rng: Rng) -> Picker {
   Picker { kind, regular_due: now + rng.between(20, 120) * 1ms, lateness: rng.below(20) }
 }
 
+// The picker asks by this time, whatever it hears meanwhile.
+pub spec fn Picker.deadline(self) -> Time {
+  if @last_asked is some(asked) { max(@regular_due, asked + 1s) } else { @regular_due }
+}
+
+// The picker asks by now, or else as soon as a second has passed since it last did.
+pub spec fn Picker.asks_at_once(self, now: Time) -> Bool {
+  @deadline() <= now or (@last_asked is some(asked) and @deadline() == asked + 1s)
+}
+
 pub fn Picker.hear(edit self, record: Record, now: Time) {
-  claim @last_asked == old @last_asked
+  claim @last_asked == old @last_asked and @deadline() == (old self).deadline()
   claim @cache.is_renewed_only_by(old @cache, [record], now)
 
   if record.service.kind == @kind { @cache.hear(record, now) }
 }
 
 pub fn Picker.hear_goodbye(edit self, service: Service, now: Time) {
-  claim @last_asked == old @last_asked
+  claim @last_asked == old @last_asked and @deadline() == (old self).deadline()
   claim @cache.is_renewed_only_by(old @cache, [], now)
 
   if service.kind == @kind { @cache.hear_goodbye(service, now) }
@@ -58,6 +68,7 @@ pub spec fn Picker.is_emptied(self, before: Picker, now: Time) -> Bool {
 pub fn Picker.rescan(edit self, now: Time) {
   claim @last_asked == old @last_asked
   claim @is_emptied(old self, now)
+  claim @asks_at_once(now) and @deadline() <= (old self).deadline()
 
   @cache.expire_all(now)
   @regular_due = min(@regular_due, now)
@@ -98,6 +109,7 @@ fn Picker.query_due(self, now: Time) -> Time {
 
 // When the picker next has to ask, or to drop a service.
 pub fn Picker.next_due(self, now: Time) -> Time {
+  claim result <= @deadline()
   claim if @last_asked is some(asked) { result <= asked + 60s }
   claim every _, entry in @cache.entries { not entry.is_live(now) or result <= entry.expires }
 
@@ -113,6 +125,7 @@ pub fn Picker.next_due(self, now: Time) -> Time {
 pub fn Picker.wake(edit self, now: Time) -> Query? {
   claim if result is not none and old @last_asked is some(asked) { now >= asked + 1s }
   claim if old @last_asked is some(asked) and now >= asked + 60s { result is not none }
+  claim if result is none { now < (old self).deadline() and identical(self, old self) }
   claim @last_asked == if result is none { old @last_asked } else { now }
   claim identical(@cache, old @cache)
   claim if result is some(query) {
