@@ -86,12 +86,12 @@ scenario above, `--runs 1000` prints:
 
 | Row | Meaning |
 |-|-|
-| `fill from TIME` | How long until nothing was missing, once the device got power or a join enlarged its network. It's `never` if the power went or the run ended first, which ranks above any time. |
+| `fill from TIME` | How long until nothing was missing, once the device got power or rescanned, or a join enlarged its network. It's `never` if the power went or the run ended first, which ranks above any time. |
 | `missing` | The time in which some service within reach had no good entry. |
 | `stale` | The time in which some entry wasn't good. |
 | `doubled` | The time in which two entries had names that would clash. |
 | `wrong` | The time in which any of those three held, counted once. |
-| `drop-outs` | How many times an entry expired while it was good. |
+| `drop-outs` | How many times an entry expired while it was good. One that a rescan removes sooner isn't counted. |
 
 A service is within reach if it has power and is on the picker's network, and an entry is good if
 its service is using that name. NOTES.md has the details. With a row's N values sorted upward,
@@ -112,6 +112,7 @@ askers.
 | `at TIME plug DEVICE` | The device gets power. |
 | `at TIME unplug DEVICE` | It loses power, and tells nobody. |
 | `at TIME shutdown DEVICE` | It says goodbye for the names that it's using, and goes off. |
+| `at TIME rescan DEVICE` | The viewer presses "Search again". Each of the device's pickers empties and asks afresh, though never within a second of its last query. The device needs a picker, and power. |
 | `at TIME join NETWORK NETWORK` | Two networks become one. |
 | `lose N% [from DEVICE] [to DEVICE] [between TIME and TIME]` | Each receiver misses a matching packet with this chance. |
 | `end TIME` | When the run stops. This line is required. |
@@ -125,6 +126,12 @@ with `#`. Declare a device before you name it or its network. NOTES.md has the d
   clash may never be settled, and the report lists it as open.
 - A replacement doesn't push an unplugged device out of pickers. A picker can show both under one
   name for up to the old one's whole lifetime, which is 75 minutes for a service offered for 75m.
+  A rescan clears it from that device's pickers.
+- A relay may still answer for a device that was unplugged, until half of the lifetime is gone. So
+  it can bring that service back after a rescan, even if the relay is the device that rescanned. It
+  can't bring back one whose goodbye the picker heard.
+- If one device offers two services of the same kind and name, a report can't always tell the two
+  apart. A study goes by the real service, so its figures may then not follow from the reports' text.
 - A study keeps each row's value for every run. 10000 runs of a picker with 1000 fills take 170 MB.
 
 ## What's proved and what's tested
@@ -170,8 +177,9 @@ on time is only tested.
 **5. Recovery.** Only tested, apart from this: once a picker has asked, it's due to ask again within
 a minute. The times in NOTES.md come from reasoning about the rules, and not from a proof.
 
-**6. A picker's pace.** Its queries are at least a second apart, for as long as it has power. That a
-device keeps its pickers, and sends just the queries that they make, is only tested.
+**6. A picker's pace.** Its queries are at least a second apart, for as long as it has power, with or
+without rescans. That a device keeps its pickers, and sends just the queries that they make, is only
+tested.
 
 **7. The same report.** The compiler checks that parsing, the run and the report use no clock, file
 or outside random number. That a seed repeats its run is tested.
@@ -180,8 +188,8 @@ or outside random number. That a seed repeats its run is tested.
 no clock, file or outside random number. It's proved that no run ranks above a row's `max`, and that
 the run that's picked for `seed` is the first to give it. The rest is only tested: src/reader.tests
 works out whole studies of random homes from the text of their ordinary reports. In those homes, no
-device has two services that want one name (see NOTES.md's open question). That a study takes about
-as long as its reports was measured by hand.
+device has two services that want one name (see Limits). That a study takes about as long as its
+reports was measured by hand.
 
 **9. Missing time.** When a picker is judged for a service, it's marked as lacking it just if it has
 power, the service is within reach and it has no good entry. When a fill starts, every such service
@@ -189,6 +197,17 @@ is marked. While any is marked, all of the time that passes counts as missing an
 is given a time. `wrong` is at least each of the other three times, and at most their sum. Only
 tested: that a picker is judged again whenever something changes, that its entries are copied
 rightly, which networks are joined, when fills start, what's stale or doubled, and the drop-outs.
+
+**10. Only what's heard since a rescan.** A rescan ends every copy in each of the device's pickers,
+and by rule 2 only a record that's heard later can renew one. It changes nothing in the device but
+its pickers. Once a picker's cache has taken in a goodbye, nothing makes it list that claim again,
+not even a newer claim and then a rescan. Only tested: that a goodbye which the device hears reaches
+that cache, that the picker keeps the same cache, and that it fills again.
+
+**11. A query after a rescan.** A rescan makes each picker's query due at once, or a second after its
+last one. No packet and no further rescan puts that off, and the device asks to be woken by then.
+Woken then, it sends a query of that kind. Only tested: that the simulation does wake it, and that
+the gaps double from 1 s again.
 
 The network, the parser and the report's wording are only tested, and so is that the simulation
 gives each device the right packets and the right time.
@@ -201,9 +220,10 @@ each announcement and goodbye, each reply and its deadline, each withheld answer
 uncounted ones too), the totals, and rule 5's times. The model takes the network's word only for
 which packets a loss between 0% and 100% takes. Each kind of home also runs with `--answer-all`.
 There, if a relay's copy grows too old and is renewed within one wait, the model lets it answer the
-earlier askers or not, since no event shows when that wait ended. src/simulation.tests comes close
-to each of rule 5's first three times. test/crowd.sh runs 100 devices that all want one name, and
-test/study.sh runs 10000 seeds.
+earlier askers or not, since no event shows when that wait ended. The audit's homes and the studies
+also run with bursts of rescans added. src/simulation.tests comes close to each of rule 5's first
+three times. test/crowd.sh runs 100 devices that all want one name, test/study.sh runs 10000 seeds,
+and test/rescans.sh runs 20000 rescans.
 
 ## The code
 src/device.stet is one node, made of offer (names), responder (answers), picker and cache. It takes
