@@ -129,88 +129,101 @@ with `#`. Declare a device before you name it or its network. NOTES.md has the d
   A rescan clears it from that device's pickers.
 - A relay may still answer for a device that was unplugged, until half of the lifetime is gone. So
   it can bring that service back after a rescan, even if the relay is the device that rescanned. It
-  can't bring back one whose goodbye the picker heard.
+  can't bring back one whose goodbye the picker heard. But a picker forgets goodbyes when its own
+  device loses power, and a relay that missed the goodbye can then bring that service back too.
 - If one device offers two services of the same kind and name, a report can't always tell the two
   apart. A study goes by the real service, so its figures may then not follow from the reports' text.
 - A study keeps each row's value for every run. 10000 runs of a picker with 1000 fills take 170 MB.
 
 ## What's proved and what's tested
-The rules are numbered as in NOTES.md. The proofs are about one device and one call at a time, for
-any packet, any time and any state of the device, with or without `--answer-all`. Those of rules 8
-and 9 are about one call of the code that measures. They don't cover a call that panics.
+The rules are numbered as in NOTES.md. Each proof is about one step of one device, such as hearing a
+packet or being woken by its timer, or about one step of measuring a picker. It holds for any
+packet, time and state, with or without `--answer-all`, unless that step panics.
 
-**1. One winner.** Of two services of one kind and name, exactly one beats the other, and both sides
-work out the same one. A device that hears a better claim in its rival's probe, announcement or
-reply moves to a name with a higher number, reports the renaming, says goodbye if the old name was
-in use, and has to probe again. Otherwise it keeps its name. The exception is the 10 ms after a loss
-of power, when it neither claims a name nor gives one up, so two rivals don't both lose even if one
-restarts as their packets cross. It defends a name in use against any rival, even one that's relayed
-or listed in a query, by one announcement, unless it has sent one in the last 5 ms. Only tested:
-which names and kinds make two services rivals, that the new name isn't another spelling of an old
-one, the new name that the report gives, and that a winner neither says goodbye nor reports a
-renaming.
+What joins those steps into a run is only tested: reading the scenario, carrying out its steps,
+delivering the packets, waking each device when it asks to be woken, and writing the report.
 
-**2. Nothing expired.** Neither a picker's contents nor any change to them that the simulation
-reports has a copy that has expired. A copy lasts only as long as its packet says, counted from the
-sending. Every copy that a device sends, as a relay or in a query, has just the lifetime that's
-left. A device asks to be woken by the time that a copy in its pickers expires. Only tested: that
-pickers and relays learn and keep what they hear, goodbyes included, and that the timeline drops a
-service at that very moment.
+**1. One winner.** Proved:
+- Of two services of one kind and name, exactly one wins, and both sides work out the same one.
+- A device gives up a name just when it hears the winner's own probe, announcement or reply. It
+  reports the renaming, says goodbye if the name was in use, and starts again with a higher number.
+- The exception is the 10 ms after a loss of power, when it neither probes nor gives up a name. So
+  two rivals don't both lose, even if one restarts as their packets cross.
+- It defends a name in use with one announcement, unless it has sent one in the last 5 ms. That
+  includes a rival that it hears of from a relay or in a query.
 
-**3. Withholding.** A device that hears a query owes an answer for each name of that kind that it
-uses, and a relay for each such copy with half of its lifetime left, unless the asker's copy has at
-least half left. No packet cancels that, except one whose record of the service has at least half
-left. The reply is due within 120 ms, no later packet puts it off, and the device asks to be woken
-by then. Woken then, it sends every answer that it owes and can still give. If another device's
-packet cancels an answer for one of its own services, it remembers that until it loses power or
-hears that asker's next query of the kind, and no other device's packet can cancel the answer to
-that query. Nor can one cancel an answer that's asked for while the same asker's earlier one could
-still be left to a relay. A device that answers all owes an answer whatever the asker's copy says,
-and no packet cancels it. Only tested: that the simulation does wake it, a relay's shorter wait,
-that without `--answer-all` a device does withhold an answer whenever it may, that the option
-reaches each device and stays set, and the counts of saved answers.
+Only tested: which spellings count as one name, that the new name isn't another spelling of an old
+one, that the renaming reports the right new name, and that a winner neither says goodbye nor
+reports a renaming.
 
-**4. Probing first.** A device announces or answers for its own service only once the name is in
-use, and that takes three probes since it last lost a name or was plugged in. That the probes go out
-on time is only tested.
+**2. Nothing expired.** Proved:
+- Whenever the simulation reads a picker, it gets no service that has expired.
+- A copy lasts no longer than its packet says, counted from the sending. A device that passes one
+  on, as a relay or in a query, gives just the lifetime that's left.
+- A device asks to be woken by the time that a service in its pickers expires.
 
-**5. Recovery.** Only tested, apart from this: once a picker has asked, it's due to ask again within
-a minute. The times in NOTES.md come from reasoning about the rules, and not from a proof.
+Only tested: that pickers and relays learn and keep what they hear, goodbyes included, and that the
+timeline shows a service going when it expires.
 
-**6. A picker's pace.** Its queries are at least a second apart, for as long as it has power, with or
-without rescans. That a device keeps its pickers, and sends just the queries that they make, is only
+**3. Withholding.** Proved:
+- A device that hears a query owes an answer for each service of that kind whose name it's using. A
+  relay also owes one for each copy that has at least half of its lifetime left.
+- It's let off only if the asker's copy, or a reply or announcement that it then hears, has at least
+  half left. A device that's set to answer all is never let off.
+- The reply is due within 120 ms, no later packet puts it off, and the device asks to be woken by
+  then. It then sends every answer that it owes and can still give.
+- While it has power, it never leaves its own service to a relay twice running for one asker, even
+  if both queries are waiting at once.
+
+Only tested: that a device does withhold an answer whenever it may, a relay's shorter wait, that
+`--answer-all` reaches each device and stays set, and the counts of saved answers.
+
+**4. Probing first.** Proved: a device announces or answers for its own service only after three
+probes, counted since it last lost a name or was plugged in. Only tested: that the probes go out on
+time.
+
+**5. Recovery.** Proved: once a picker has asked, it's due to ask again within a minute. The rest is
+only tested. The times in NOTES.md come from reasoning about the rules, and not from a proof.
+
+**6. A picker's pace.** Proved: its queries are at least a second apart for as long as it has power,
+with or without rescans. Only tested: that a device keeps its pickers, and sends no query but
+theirs.
+
+**7. The same report.** The compiler checks that reading the scenario's text, running it and wording
+the report or study use no clock, file or outside random number. That a seed repeats its run is
 tested.
 
-**7. The same report.** The compiler checks that parsing, the run and the report use no clock, file
-or outside random number. That a seed repeats its run is tested.
+**8. A study's figures.** The compiler checks that measuring can't change a run. Proved: a row's
+`max` is its highest-ranked value, and the run that's picked for `seed` is the first to give it. The
+rest is only tested, including the ranking itself, `median` and `p95`. src/reader.tests works out
+whole studies of random homes from the text of their ordinary reports. In those homes, no device has
+two services that want one name (see Limits). That a study takes about as long as its reports was
+measured by hand.
 
-**8. A study's figures.** The compiler checks that measuring only reads a run, and that a study uses
-no clock, file or outside random number. It's proved that no run ranks above a row's `max`, and that
-the run that's picked for `seed` is the first to give it. The rest is only tested: src/reader.tests
-works out whole studies of random homes from the text of their ordinary reports. In those homes, no
-device has two services that want one name (see Limits). That a study takes about as long as its
-reports was measured by hand.
+**9. Missing time.** Proved:
+- When a study checks a picker for a service, it marks the service as missing just if the picker has
+  power, the service is within reach and it has no good entry. The start of a fill marks every such
+  service.
+- While any service is marked, all of the time counts as `missing` and `wrong`, and no fill is given
+  a time.
+- `wrong` is at least each of `missing`, `stale` and `doubled`, and at most their sum.
 
-**9. Missing time.** When a picker is judged for a service, it's marked as lacking it just if it has
-power, the service is within reach and it has no good entry. When a fill starts, every such service
-is marked. While any is marked, all of the time that passes counts as missing and wrong, and no fill
-is given a time. `wrong` is at least each of the other three times, and at most their sum. Only
-tested: that a picker is judged again whenever something changes, that its entries are copied
-rightly, which networks are joined, when fills start, what's stale or doubled, and the drop-outs.
+Only tested: that the marks keep up with each change, including a rescan's emptying of the picker,
+that the study has the picker's real entries and the right networks, when fills start, what's stale
+or doubled, and the drop-outs.
 
-**10. Only what's heard since a rescan.** A rescan ends every copy in each of the device's pickers,
-and by rule 2 only a record that's heard later can renew one. It changes nothing in the device but
-its pickers. Once a picker's cache has taken in a goodbye, nothing makes it list that claim again,
-not even a newer claim and then a rescan. Only tested: that a goodbye which the device hears reaches
-that cache, that the picker keeps the same cache, and that it fills again.
+**10. Only what's heard since a rescan.** Proved:
+- A rescan empties each of the device's pickers, and a service comes back only if the device hears
+  of it again. Nothing else in the device changes.
+- Once a picker has recorded a service's goodbye, it doesn't list that service again, even after a
+  rescan, unless the service has claimed a name afresh.
 
-**11. A query after a rescan.** A rescan makes each picker's query due at once, or a second after its
-last one. No packet and no further rescan puts that off, and the device asks to be woken by then.
-Woken then, it sends a query of that kind. Only tested: that the simulation does wake it, and that
-the gaps double from 1 s again.
+Only tested: that a picker records each goodbye that its device hears, that it keeps those records
+until the power goes, and that it fills again.
 
-The network, the parser and the report's wording are only tested, and so is that the simulation
-gives each device the right packets and the right time.
+**11. A query after a rescan.** Proved: a rescan makes each picker's query due at once, or a second
+after its last one if that's later. No packet and no further rescan puts that off. The device asks
+to be woken by then, and then sends the query. Only tested: that the gaps double from 1 s again.
 
 src/audit.tests runs random homes with losses, relays, unpluggings and lifetimes from 5s to 75m, on
 networks that may or may not be joined, homes where rivals restart as a clash is settled, and homes
@@ -218,12 +231,15 @@ whose pickers seldom hear the relays. It holds every event against a separate mo
 of the network: who hears each packet and when, what each picker shows, who gives way, the cause of
 each announcement and goodbye, each reply and its deadline, each withheld answer (a relay's
 uncounted ones too), the totals, and rule 5's times. The model takes the network's word only for
-which packets a loss between 0% and 100% takes. Each kind of home also runs with `--answer-all`.
-There, if a relay's copy grows too old and is renewed within one wait, the model lets it answer the
-earlier askers or not, since no event shows when that wait ended. The audit's homes and the studies
-also run with bursts of rescans added. src/simulation.tests comes close to each of rule 5's first
-three times. test/crowd.sh runs 100 devices that all want one name, test/study.sh runs 10000 seeds,
-and test/rescans.sh runs 20000 rescans.
+which packets a loss between 0% and 100% takes.
+
+Each kind of home also runs with `--answer-all`. There, if a relay's copy grows too old and is
+renewed within one wait, the model lets it answer the earlier askers or not, since no event shows
+when that wait ended. The audit's homes and the studies also run with bursts of rescans added.
+
+src/simulation.tests has homes that take nearly as long to recover as rule 5's first three times
+allow. test/crowd.sh runs 100 devices that all want one name, test/study.sh runs 10000 seeds, and
+test/rescans.sh runs 20000 rescans.
 
 ## The code
 src/device.stet is one node, made of offer (names), responder (answers), picker and cache. It takes
