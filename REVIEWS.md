@@ -44,3 +44,66 @@ from this home:
 4. **Devices don't notice a join.** A phone whose network is joined to a television's at 64s first
    shows it at 123.174s. Two televisions named "TV" on joined networks with no picker still share
    the name a day later, which the report lists. Should a join make devices announce?
+
+## 2027-01-07, at 07e6f12
+No bug was found. This review looked where the one above didn't.
+
+### What was tried
+- 8,000 random homes with no rescan give the same report and study as at 26774d3, before the ticket.
+- 8,000 homes with rescans, each run in ways that have to agree: with and without `--packets`, cut
+  off at an earlier end, with the steps' lines shuffled, and with another device on a network of its
+  own. The traffic totals were counted again from the packets.
+- For 400 of those, each row's `median`, `p95`, `max` and `seed` was worked out from single runs,
+  with 2 to 41 runs and with negative seeds.
+- 80,000 runs with no loss, and lifetimes down to 5s. Eight of the 8,000 homes had a drop-out. In
+  the run that was traced for each, an old entry expired in the 5 ms that a restarted service's
+  announcement was on its way, which the notes count.
+- The random numbers: waits cover their ranges and show no link between devices or consecutive
+  seeds. Losses of 0%, 1%, 30% and 99%, and two lines of 50%, come out at the right rates.
+- Joins of up to 150 televisions with one name, which all settle within rule 5's last time.
+- Ways to write a time or a percentage, apostrophes and backslashes, keywords as names, wrong
+  options, a folder as the scenario, and a closed standard input.
+- Speed: a bridge with 300 services of one name, 99 joins, 20,000 restarts and a year's run each take
+  under a second. 20 devices that each offer and browse 20 kinds take 8 s for ten minutes. A day with
+  a `lose` line for every second takes 17 s. A study of one run takes about as long, and README.md's
+  170 MB is right.
+
+### For the owner to decide
+The four above are still open. These three also follow README.md or NOTES.md, except for the Turkish
+names in the last.
+
+5. **After a television is replaced, answers count as saved though the service is sent anyway.**
+
+       device tv on lounge
+         offers cast TV for 75m
+       device new-tv on lounge unplugged
+         offers cast TV for 75m
+       device phone on lounge
+         browses cast
+       at 10s unplug tv
+       at 20s plug new-tv
+       end 70m
+
+   Each query lists the old television, so the new one withholds its answer and, in the same
+   instant, announces itself to defend the name (see 123.050s with `--packets`). The report gives 0
+   answers sent and 75 saved, but 159 packets. With `shutdown` in place of `unplug`, it's 72 saved
+   and 87 packets. Should an answer count as saved when its query sets off an announcement?
+6. **On a lossy network, a rescan can hide a working television for minutes.**
+
+       device tv on lounge
+         offers cast TV for 75m
+       device phone on lounge
+         browses cast
+       lose 30%
+       at 5m rescan phone
+       end 20m
+
+   The picker is right until the rescan. With `--runs 1000`, it then stays empty for 1.033s at the
+   median, 15.086s at p95 and 243.052s at worst (`--seed 537`). The ticket asks for the emptying and
+   the doubling gaps, but README.md's Limits doesn't give this cost. Should it, or should an empty
+   picker ask more often?
+7. **Some names that a viewer would take for one don't clash.** Two devices on one network both keep
+   their names if they offer `"Bob's TV"` and `"Bob’s TV"` (a curly apostrophe), or `"Living Room"`
+   with an ordinary and a no-break space. So do `"IŞIK"` and `"Işık"`, which in Turkish differ only
+   in case. NOTES.md says "whatever their case", but the right pairing of I depends on the language,
+   which a scenario doesn't give. Should any of these clash?
