@@ -605,3 +605,39 @@ test "a study has a fill for a rescan, and no drop-out" with scenarios {
     """
   expect_report(input, "study-rescan.txt", "- --runs 20")
 }
+
+test "a television that's shut down while it probes after a restart goes at once" with scenarios {
+  input = """
+    device tv on lounge
+      offers cast TV for 75m
+    device phone on lounge
+      browses cast
+    at 10s unplug tv
+    at 20s plug tv
+    at 20.5s shutdown tv
+    end 80m
+    """
+  expect_report(input, "goodbye-probing.txt")
+}
+
+test "a goodbye outlasts restarts and a renaming, is said once, and spares the new owner"
+    with scenarios {
+  input = """
+    device tv on lounge
+      offers cast TV for 75m
+    device new-tv on lounge unplugged
+      offers cast TV for 75m
+    device phone on lounge
+      browses cast
+    at 2s unplug tv
+    at 2s plug new-tv
+    at 4s plug tv
+    at 4.4s unplug tv
+    at 4.5s plug tv
+    at 4.9s shutdown tv
+    at 5s plug tv
+    at 5.4s shutdown tv
+    end 6s
+    """
+  expect_report(input, "goodbye-renamed.txt", "- --packets")
+}
