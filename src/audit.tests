@@ -56,7 +56,9 @@ type Auditor {
   yields: Set<(Text, ServiceId, ServiceId)> = Set(),  // the name, who gave it up, and to whom
   announced: Map<Service, Time> = Map(),  // when each name was last announced
   challenged: Set<Service> = Set(),  // names in use whose device has heard a rival in this instant
-  goodbyes_due: Set<Service> = Set(),
+  last_used: Map<ServiceId, Service> = Map(),
+  withdrawn: Set<Service> = Set(),   // the uses of names that their devices have said goodbye for
+  goodbyes_due: List<Service> = [],  // in the order in which they have to go out
   // This instant's withheld answers: those that the rules call for, and those that devices
   // reported.
   withheld: Map<(Address, Reason, ServiceId), Int> = Map(),
@@ -235,7 +237,13 @@ fn Auditor.watch_step(edit self, action: Action) {
     device.asks_since_rescan.clear()
   }
 
-  if action is :shut_down(address) { @goodbyes_due.extend(@devices[address].in_use) }
+  if action is :shut_down(address) {
+    for slot in 0..@scenario.members[address].setup.services.size {
+      used = @last_used.get(ServiceId { device: address, slot }) else continue
+      if not @withdrawn.has(used) { @goodbyes_due.push(used) }
+    }
+  }
+
   if action is :unplug(address) | :shut_down(address) {
     @devices[address] = Watched { shown: @devices[address].shown }
   }
@@ -351,6 +359,7 @@ fn Auditor.watch_act(edit self, address: Address, act: Act) {
       expect service.name.text == @name_of(service.id)
       @devices[address].in_use.push(service)
       @taken[service] = @now
+      @last_used[service.id] = service
     }
     :rename(renaming) => @watch_renaming(address, renaming)
     :withhold(_, _) => {}
@@ -372,7 +381,7 @@ fn Auditor.watch_renaming(edit self, address: Address, renaming: Renaming) {
   @loss_counts.increment(given_up.id)
   expect renaming.new_name == @name_of(given_up.id)
   _ = @outranked.swap_remove(given_up)
-  if @devices[address].in_use.has(given_up) { @goodbyes_due.add(given_up) }
+  if @devices[address].in_use.has(given_up) { @goodbyes_due.push(given_up) }
   @devices[address].probes.retain(service => service != given_up)
   @devices[address].in_use.retain(service => service != given_up)
   _ = @devices[address].settle(given_up)
@@ -394,8 +403,9 @@ fn Auditor.watch_send(edit self, address: Address, packet: Packet) {
     :reply(records) => @watch_reply(address, records)
     :announcement(service) => @watch_announcement(service)
     :goodbye(service) => {
-      expect service.id.device == address and @goodbyes_due.has(service)
-      _ = @goodbyes_due.swap_remove(service)
+      expect service.id.device == address and @goodbyes_due.first() == service
+      _ = @goodbyes_due.remove(0)
+      @withdrawn.add(service)
     }
   }
 }

@@ -66,6 +66,40 @@ test "a service that's shut down goes at once" (seed: Int) {
   expect outcome.pickers is [_, (removed, [])] and removed == 5005ms
 }
 
+// The television has power for a while, and then has none for a while.
+data Spell { on_ms: SpellMs, ends_in_shutdown: Bool, off_ms: SpellMs }
+
+// Probing takes 750 to 1000 ms.
+type SpellMs = Int where 0 <= it <= 2000
+
+// The rival comes when the television first goes off, so it may take a name meanwhile.
+test "whatever came before, a shutdown clears a device from a picker that misses nothing" (
+  seed: Int,
+  spells: List<Spell>,
+  last_ms: SpellMs,
+) {
+  var home = "{tv}\noffers cast Den for 75m\n{phone}\ndevice hub on lounge\nrelays\n"
+    + "device rival on lounge unplugged\noffers cast Den for 75m\nat 2s plug rival\n"
+    + "at 2s unplug tv\nat 2s plug tv\n"
+  var at = 2000
+  for spell in spells {
+    at += spell.on_ms
+    home.add("at {at}ms {if spell.ends_in_shutdown { "shutdown" } else { "unplug" }} tv\n")
+    at += spell.off_ms
+    home.add("at {at}ms plug tv\n")
+  }
+
+  at += last_ms
+  home.add("at {at}ms shutdown tv\nend {at + 5000}ms")
+  changes = outcome_of([home], seed).pickers
+  for index, (_, names) in changes {
+    is_replaced_in_time = changes.get(index + 1) is some((next, _)) and next.ms() <= at + 5
+    expect is_replaced_in_time or names.all(name => not name.ends_with("@0"))
+  }
+
+  expect changes.last()?.1 is some([name]) and name.ends_with("@3")
+}
+
 test "a newcomer is renamed before anyone sees it" (seed: Int) {
   newcomer = "device new on lounge unplugged\noffers cast tv for 20s\nat 10s plug new"
   outcome = outcome_of([newcomer, tv, phone, "end 1m"], seed)
