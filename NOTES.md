@@ -31,6 +31,7 @@ They hold with `--answer-all` too.
 10. After a rescan, a picker shows only services that it has heard of since. It still remembers
     goodbyes, so a relay can't bring back a service whose goodbye it has heard.
 11. No rescan goes without a query after it, unless the power goes or the run ends first.
+12. A device that has shut down has said goodbye for the last name that each of its services used.
 
 ## Other rules
 - "Enough lifetime" is half of the service's full lifetime or more, as in Multicast DNS (RFC 6762,
@@ -71,8 +72,11 @@ They hold with `--answer-all` too.
   get those names and copies back as anyone's would, from the reply to their query.
 - The timeline shows a picker as it is once an instant is over. So an entry that's heard again in the
   instant of a rescan isn't shown to go.
-- A device that shuts down while it's still probing says no goodbye, so a picker that knew it before
-  it was last unplugged shows it until its lifetime runs out.
+- At a shutdown, each service says goodbye for the last name that it used, unless it has already said
+  goodbye for that use. It does so even if it's probing, has lost power since, or was renamed while
+  probing. A service that has never used a name says nothing.
+- A device's goodbyes go out in the order of its services. A goodbye removes only its own service, so
+  another that has taken the name meanwhile stays listed.
 - A lifetime under 5 s is refused, since a picker that asks once a second couldn't be sure to renew it.
 - An unplugged device stays in pickers until its lifetime runs out, and a relay may answer for it
   until half is gone. A picker is empty while its own device is off.

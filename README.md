@@ -111,7 +111,7 @@ askers.
 | `relays` | It also answers for other devices, from what it has overheard. |
 | `at TIME plug DEVICE` | The device gets power. |
 | `at TIME unplug DEVICE` | It loses power, and tells nobody. |
-| `at TIME shutdown DEVICE` | It says goodbye for the names that it's using, and goes off. |
+| `at TIME shutdown DEVICE` | It says goodbye for the last name that each of its services used, unless it already has, and goes off. |
 | `at TIME rescan DEVICE` | The viewer presses "Search again". Each of the device's pickers empties and asks afresh, though never within a second of its last query. The device needs a picker, and power. |
 | `at TIME join NETWORK NETWORK` | Two networks become one. |
 | `lose N% [from DEVICE] [to DEVICE] [between TIME and TIME]` | Each receiver misses a matching packet with this chance. |

@@ -49,7 +49,7 @@ pub type Device {
   rng: Rng,
   pub readonly is_on: Bool = false,
   earliest_start: Time = 0s,         // for its offers, after a loss of power
-  pub readonly offers: List<Offer>,  // names are all that it remembers through a loss of power
+  pub readonly offers: List<Offer>,  // all that it remembers through a loss of power
   pub readonly pickers: List<Picker> = [],
   responder: Responder = Responder(),
   overheard: Cache = Cache(),  // other devices' services, which only a relay keeps
@@ -103,16 +103,17 @@ pub fn Device.unplug(edit self, now: Time) {
 
 // An orderly stop, which withdraws the device's services first.
 pub fn Device.shut_down(edit self, now: Time) -> List<Act> {
+  require @is_on
   claim @earliest_start == now + 10ms
-  claim every act in result {
-    act is :send(:goodbye(service)) and (old self).uses_name(service)
-  }
-
   claim every offer in old @offers {
-    if old @is_on and offer.is_in_use() { says_goodbye(result, offer.service) }
+    if offer.is_in_use() { says_goodbye(result, offer.service) }
   }
 
-  goodbyes = @services_in_use().map(service => Act.send(:goodbye(service)))
+  var goodbyes = List<Act>()
+  for edit offer in @offers {
+    if offer.withdraw() is some(service) { goodbyes.push(:send(:goodbye(service))) }
+  }
+
   @unplug(now)
   goodbyes
 }

@@ -104,7 +104,7 @@ test "an answer for a name that has been lost isn't counted as saved" {
   expect device.hear(1, :announcement(given_up), 20s).is_empty()
 }
 
-test "shutting down withdraws only the names that are in use" {
+test "shutting down withdraws a name that's in use, but not one that never was" {
   var device = established(television), newcomer = plugged_in(television)
   expect device.shut_down(15s) == [:send(:goodbye(device.offers[0].service))]
   expect newcomer.shut_down(15s).is_empty()

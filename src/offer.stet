@@ -17,9 +17,13 @@ pub type Offer {
   pub readonly sent: PacketCount = 0,  // how much of the schedule is done
   pub readonly starts: Time = 0s,      // until then, it neither claims its name nor gives it up
   pub readonly announced: Time = 0s,   // when the name was last announced, if it's in use
+  // The last claim that it used, until it says goodbye for that. Others may still believe in it
+  // after a restart or a renaming has given `service` a new one.
+  pub readonly goodbye_owed: Service? = none,
 }
   claim @attempt >= 1 and @service.name.text == numbered(@wanted, @attempt)
   claim @starts <= @service.since
+  claim @sent <= probe_count or @goodbye_owed == @service
 
 spec fn numbered(wanted: [u8], attempt: Int) -> [u8] {
   if attempt == 1 { wanted } else { wanted + " (" + signed_decimal(attempt) + ")" }
@@ -87,9 +91,16 @@ pub fn Offer.wake(edit self, now: Time) -> Packet? {
 
   if now < try @next_due() { return none }
   @sent += 1
-  if not @is_in_use() { return :probe(@service) }
+  if @sent <= probe_count { return :probe(@service) }
+  @goodbye_owed = @service
   @announced = now
   :announcement(@service)
+}
+
+// Stops using the name, and returns the claim to say goodbye for, if one is owed.
+pub fn Offer.withdraw(edit self) -> Service? {
+  @sent = 0
+  @goodbye_owed.take()
 }
 
 // The name is in use, and its last announcement arrived before now.
@@ -131,6 +142,7 @@ pub fn Offer.hear_claim(edit self, rival: Service, now: Time, edit rng: Rng) -> 
   if @service.beats(rival) or now < @starts { return :kept }
 
   loss = Loss { given_up: @service, was_in_use: @is_in_use() }
+  if loss.was_in_use { _ = @withdraw() }  // The device says goodbye for `given_up`.
   @attempt += 1
   @service.name = Name("{@wanted} ({@attempt})")
   @start(now, edit rng)
