@@ -225,6 +225,14 @@ until the power goes, and that it fills again.
 after its last one if that's later. No packet and no further rescan puts that off. The device asks
 to be woken by then, and then sends the query. Only tested: that the gaps double from 1 s again.
 
+**12. A goodbye at a shutdown.** Proved:
+- Once a service announces a name, it owes a goodbye for it. It still does after a loss of power, or
+  after losing a name that it's only probing for. That ends only when it says the goodbye or
+  announces a later claim.
+- A shutdown sends just the goodbyes that are owed, in the order of the services, and leaves none.
+
+Only tested: that a service owes none to begin with, and that pickers then drop it and no other.
+
 src/audit.tests runs random homes with losses, relays, unpluggings and lifetimes from 5s to 75m, on
 networks that may or may not be joined, homes where rivals restart as a clash is settled, and homes
 whose pickers seldom hear the relays. It holds every event against a separate model of the rules and

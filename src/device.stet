@@ -83,6 +83,9 @@ pub fn Device.plug_in(edit self, now: Time) {
     offer.sent == 0 and offer.starts == max(now, old @earliest_start)
   }
 
+  claim @offers.size == (old @offers).size
+  claim every slot, before in old @offers { @offers[slot].goodbye_owed == before.goodbye_owed }
+
   @is_on = true
   for edit offer in @offers { offer.start(max(now, @earliest_start), edit @rng) }
   for kind in @picker_kinds { @pickers.push(Picker.open(kind, now, edit @rng)) }
@@ -93,6 +96,7 @@ pub fn Device.unplug(edit self, now: Time) {
   claim not @is_on and @pickers.is_empty() and @overheard.entries.is_empty()
   claim @responder.owed.is_empty() and @responder.left_to_relay.is_empty()
   claim @earliest_start == now + 10ms
+  claim @offers == old @offers
 
   @is_on = false
   @earliest_start = now + restart_time
@@ -108,6 +112,10 @@ pub fn Device.shut_down(edit self, now: Time) -> List<Act> {
   claim every offer in old @offers {
     if offer.is_in_use() { says_goodbye(result, offer.service) }
   }
+
+  // It says each goodbye that it owes, in order, and nothing else. None is left to be said again.
+  claim result == owed_goodbyes(old @offers)
+  claim every offer in @offers { offer.goodbye_owed is none }
 
   var goodbyes = List<Act>()
   for edit offer in @offers {

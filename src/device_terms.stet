@@ -40,6 +40,10 @@ spec fn says_goodbye(acts: [Act], service: Service) -> Bool {
   any act in acts { act is :send(:goodbye(sent)) and sent == service }
 }
 
+spec fn owed_goodbyes(offers: [Offer]) -> [Act] {
+  offers.filter_map(offer => offer.goodbye_owed).map(service => Act.send(:goodbye(service)))
+}
+
 spec fn reports_renaming(acts: [Act], service: Service) -> Bool {
   any act in acts { act is :rename(renaming) and renaming.given_up == service }
 }
@@ -94,16 +98,19 @@ spec fn all_respond(
     and every slot, offer in before { responds(offer, after[slot], acts, sender, packet, now) }
 }
 
-// The offer keeps its claim, and counts only the probes and announcements that are sent.
+// The offer keeps its claim, and counts only the probes and announcements that are sent. From its
+// first announcement, that claim is the one for which it owes a goodbye.
 spec fn counts_what_is_sent(before: Offer, after: Offer, acts: [Act], now: Time) -> Bool {
   after.service == before.service
     and after.starts == before.starts
     and before.sent <= after.sent <= before.sent + 1
     and (after.sent == before.sent or before.sent >= 3 or probes_for(acts, before.service))
     and if after.sent > before.sent and after.is_in_use() {
-      after.announced == now and announces(acts, before.service)
+      after.announced == now
+        and after.goodbye_owed == before.service
+        and announces(acts, before.service)
     } else {
-      after.announced == before.announced
+      after.announced == before.announced and after.goodbye_owed == before.goodbye_owed
     }
 }
 

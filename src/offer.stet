@@ -29,7 +29,8 @@ spec fn numbered(wanted: [u8], attempt: Int) -> [u8] {
   if attempt == 1 { wanted } else { wanted + " (" + signed_decimal(attempt) + ")" }
 }
 
-// The same service has moved on to a later number, and hasn't begun to probe for that name.
+// The same service has moved on to a later number, and hasn't begun to probe for that name. If it
+// lost a name that it was only probing for, it still owes any earlier goodbye.
 pub spec fn Offer.has_given_way(self, before: Offer) -> Bool {
   @service.id == before.service.id
     and @service.kind == before.service.kind
@@ -37,6 +38,7 @@ pub spec fn Offer.has_given_way(self, before: Offer) -> Bool {
     and @wanted == before.wanted
     and @attempt > before.attempt
     and @sent == 0
+    and @goodbye_owed == if before.is_in_use() { none } else { before.goodbye_owed }
 }
 
 // However often it loses, an offer never comes back to a name that it has given up.
@@ -78,6 +80,7 @@ pub fn Offer.wake(edit self, now: Time) -> Packet? {
   claim @service == old @service and @starts == old @starts
   claim if result is not none { now >= @starts }
   claim @announced == if result is some(:announcement(_)) { now } else { old @announced }
+  claim @goodbye_owed == if result is some(:announcement(_)) { @service } else { old @goodbye_owed }
 
   // Only a probe that's sent counts toward the three that come before the name is used.
   claim @sent == old @sent + if result is none { 0 } else { 1 }
