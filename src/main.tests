@@ -641,3 +641,44 @@ test "a goodbye outlasts restarts and a renaming, is said once, and spares the n
     """
   expect_report(input, "goodbye-renamed.txt", "- --packets")
 }
+
+test "names clash whatever their spaces, their apostrophes or their kind of i" with scenarios {
+  input = """
+    device a on l
+      offers cast "Living Room" for 2m
+      offers audio "Bob's TV" for 2m
+      offers light "IŞIK" for 2m
+    device b on l unplugged
+      offers cast "Living\u{a0}Room" for 2m
+      offers audio "Bob’s  TV" for 2m
+      offers light "Işık" for 2m
+    device c on l unplugged
+      offers cast "LivingRoom" for 2m
+      offers audio "Bob’s Den" for 2m
+      offers light "Isik" for 2m
+    device p on l unplugged
+      browses cast
+      browses audio
+      browses light
+    at 3s plug b
+    at 6s plug c
+    at 9s plug p
+    end 10s
+    """
+  expect_report(input, "look-alikes.txt")
+}
+
+test "a study counts such names as doubled" with scenarios {
+  input = """
+    device tv on l
+      offers cast "İpek’s TV" for 20s
+    device new-tv on l unplugged
+      offers cast "ipek's tv" for 20s
+    device p on l
+      browses cast
+    at 5s unplug tv
+    at 6s plug new-tv
+    end 30s
+    """
+  expect_report(input, "study-look-alikes.txt", "- --runs 3")
+}
