@@ -52,6 +52,10 @@ They hold with `--answer-all` too.
 - Names clash only within a kind, and whatever their case, the spaces at their ends, or how an accent
   was typed. Kinds, devices and networks are matched exactly. A word with a control character or a
   mark that changes the direction of text is refused.
+- In a name, a run of white space of any kind counts as one ordinary space, ‘ and ’ count as ', and
+  I, İ and ı count as i, whatever the language. So does an i with a separately typed dot above, which
+  is İ in lower case. Other accents count. This goes for clashes, a picker's order and a study's
+  `doubled`, but a name is always shown as it was typed.
 - A loser takes "Name (2)", then "Name (3)". The number always goes after the whole chosen name, so
   "TV (2019)" becomes "TV (2019) (2)".
 - A device keeps a new name through a loss of power, but its claim then starts afresh, so it loses to

@@ -131,6 +131,10 @@ with `#`. Declare a device before you name it or its network. NOTES.md has the d
   it can bring that service back after a rescan, even if the relay is the device that rescanned. It
   can't bring back one whose goodbye the picker heard. But a picker forgets goodbyes when its own
   device loses power, and a relay that missed the goodbye can then bring that service back too.
+- Names clash whatever their case, the white space between their words, their kind of apostrophe
+  (' ‘ ’) or their kind of i (I İ ı i). Other look-alikes, such as a Latin and a Cyrillic "A", or a
+  name with an invisible zero-width space and one without, stay different names. So a picker can
+  still show two that look the same.
 - If one device offers two services of the same kind and name, a report can't always tell the two
   apart. A study goes by the real service, so its figures may then not follow from the reports' text.
 - A study keeps each row's value for every run. 10000 runs of a picker with 1000 fills take 170 MB.

@@ -10,11 +10,34 @@ pub type Address = Size
 // Identifies a service through all its renamings. `slot` is its position among its device's.
 pub data ServiceId { device: Address, slot: Size }
 
-// Names that differ only in case, or in how an accent was typed, have the same key.
+// A name is shown as its text, and is compared and sorted by its key.
 pub type Name { pub readonly text: Text, pub readonly key: Text }
-  claim @key == unicode.name_key(@text)
+  claim @key == key_of(@text)
 
-pub fn Name.new(text: Str) -> Name { Name { text, key: unicode.name_key(text) } }
+pub fn Name.new(text: Str) -> Name { Name { text, key: key_of(text) } }
+
+const dot_above: Char = '\u{307}'
+
+// The key is the same whatever the case, the white space between words, the kind of apostrophe or
+// of i, and however an accent was typed.
+fn key_of(text: Str) -> Text {
+  folded = unicode.words(unicode.name_key(text)).join(" ")
+  var key = "", is_on_i = false
+  for c in unicode.nfd(folded).chars {
+    if is_on_i and c == dot_above { continue }  // By now, İ is an i and a dot.
+    is_on_i = c is 'i' | 'ı' or (is_on_i and comes_before_dot(c))
+    key.push_char(match c {
+      'ı' => 'i'
+      '‘' | '’' => '\''
+      else => c
+    })
+  }
+
+  unicode.nfc(key)
+}
+
+// Whether NFD puts this between a letter and its dot above, as it does an accent below the letter.
+fn comes_before_dot(c: Char) -> Bool { unicode.nfd("{dot_above}{c}") == "{c}{dot_above}" }
 
 // A service under one name. Every packet that mentions it carries all of this, and none of it
 // changes until the name or the power is lost, so two rivals compare the same facts.
