@@ -682,3 +682,27 @@ test "a study counts such names as doubled" with scenarios {
     """
   expect_report(input, "study-look-alikes.txt", "- --runs 3")
 }
+
+test "an entry whose lifetime runs out just at the end is shown to expire" with scenarios {
+  input = """
+    device tv on l
+      offers cast TV for 5s
+    device p on l
+      browses cast
+    at 1500ms unplug tv
+    end 5817ms
+    """
+  expect_report(input, "expiry-at-end.txt")
+}
+
+test "a study stops short of the end, so that expiry is no drop-out" with scenarios {
+  input = """
+    device tv on l
+      offers cast TV for 5s
+    device p on l
+      browses cast
+    lose 100% from tv between 1500ms and 1m
+    end 5817ms
+    """
+  expect_report(input, "study-expiry-at-end.txt", "- --runs 1")
+}
