@@ -1,8 +1,10 @@
 // Scenarios for the audit and for studies: random homes, and the ones in which the audit has found
 // something.
 import random { Rng }
+import time
 import ./parser { parse }
 import ./service { Address, Time }
+import ./simulation { Simulation }
 
 fn pick(edit rng: Rng, choices: [Str]) -> Text { choices[rng.below(choices.size)] }
 
@@ -189,6 +191,30 @@ pub fn with_rescans(home: Str, seed: Int) -> Text {
   }
 
   lines.join("\n") + "\n"
+}
+
+// Ends a home early, just when something happens in its run with this seed, or a millisecond to
+// either side. About half of the time that's an entry's expiry, if there are any.
+pub fn with_busy_end(home: Str, seed: Int) -> Text {
+  var simulation = Simulation(parse(home), seed), rng = random.stream(seed, 2)
+  var busy: List<Time> = [0s], expiries = List<Time>()
+  while simulation.advance() is some(instant) {
+    busy.push(instant.now)
+    for event in instant.events {
+      :picker(change) = event else continue
+      if change.before.any(entry => entry.expires == instant.now) { expiries.push(instant.now) }
+    }
+  }
+
+  times = if expiries.is_empty() or rng.chance(0.4) { busy } else { expiries }
+  end_ms = max(times[rng.below(times.size)].ms() + [0, 0, 0, -1, 1][rng.below(5)], 1)
+  kept = home.lines().filter(line => match line.words().list() {
+    ["end", _] => false
+    ["at", at, ..] => time.parse_duration(at) is some(step) and step.ms() < end_ms
+    else => true
+  })
+
+  "{kept.join("\n")}\nend {end_ms}ms\n"
 }
 
 // The first television misses the second's probes and announcements, but the picker hears both.

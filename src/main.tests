@@ -1,7 +1,7 @@
 // These tests run the real main on a simulated machine.
 import server/scenarios { CommandResult, run_command }
 import ./homes
-import ./reader { expected_study, number_after }
+import ./reader { expected_last_list, expected_study, number_after }
 
 const lounge = """
   device tv on lounge
@@ -705,4 +705,32 @@ test "a study stops short of the end, so that expiry is no drop-out" with scenar
     end 5817ms
     """
   expect_report(input, "study-expiry-at-end.txt", "- --runs 1")
+}
+
+fn busy_end_home(seed: Int) -> Text {
+  homes.with_busy_end(homes.with_rescans(homes.random_busy_home(seed), seed), seed)
+}
+
+test "wherever a run ends, its timeline leaves each picker as the last list shows it" (seed: i32)
+    with scenarios {
+  set_time_limit(120s)
+  home = busy_end_home(seed)
+  scenario = parser.parse(home)
+  with_tool(() => {
+    report = run_command("- --seed={seed}", input: home).stdout
+    expect report.split_text("\n\n").get(1) == expected_last_list(scenario, report)
+
+    // Even with its packets, all that the timeline has at the end is entries that expire.
+    detailed = run_command("- --packets --seed={seed}", input: home).stdout.cut_text("\n\n").0
+    (_, some(at_end)) = detailed.cut_text(" {timeline.seconds(scenario.end)}  ") else return
+    for line in at_end.lines() {
+      is_listed = line.trim_start().starts_with("\"")
+      expect line.contains(" picker shows ") or line.ends_with(" has expired") or is_listed
+    }
+  })
+}
+
+test "wherever a run ends, its study stops short of that" (seed: i32) with scenarios {
+  set_time_limit(120s)
+  expect_study_to_follow(busy_end_home(seed), seed, 1, answers_all: false)
 }

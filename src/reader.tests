@@ -1,5 +1,6 @@
-// Works a study out from the text of ordinary reports, slowly, as a person would. It's written from
-// the rules in NOTES.md, and calls none of the code that measures.
+// Works out a study, or a last list of pickers, from the timelines of ordinary reports, slowly, as
+// a person would. It's written from the rules in NOTES.md, and calls none of the code that
+// measures.
 import ./scenario { Scenario }
 
 // A name as a report gives it. That identifies a service only if its device's other services of the
@@ -84,6 +85,27 @@ fn read_scenes(scenario: Scenario, report: Str) -> List<Scene> {
   }
 
   scenes + [scene]
+}
+
+// The report's last list, as its timeline says that it should be.
+pub fn expected_last_list(scenario: Scenario, report: Str) -> Text {
+  scene = read_scenes(scenario, report).last() else panic("there's one for 0s")
+  var text = ""
+  for member in scenario.members {
+    for kind in member.setup.picker_kinds {
+      entries = scene.entries(member.name, kind)
+      count = if entries.is_empty() {
+        "nothing"
+      } else {
+        entries.size.with_noun("service", "services")
+      }
+
+      text.add("\n  {member.name}'s {kind} picker shows {count}")
+      for entry in entries { text.add("\n    \"{entry.name}\" on {entry.device}") }
+    }
+  }
+
+  "Pickers at {time_text(scenario.end.ms())}{if text.is_empty() { ": none" } else { text }}"
 }
 
 fn Scene.entries(self, device: Str, kind: Str) -> List<Named> {
@@ -176,7 +198,10 @@ fn table_lines(title: Str, runs: [List<(Text, Int)>], first_seed: Int) -> List<T
 // The study's lines, with one space between words. The reports are of consecutive seeds.
 pub fn expected_study(scenario: Scenario, reports: [Text], first_seed: Int) -> List<Text> {
   var lines: List<Text> = ["Seeds {first_seed} to {first_seed + (reports.size - 1)}"]
-  runs = reports.map(report => read_scenes(scenario, report))
+  runs = reports.map(report => {
+    read_scenes(scenario, report).filter(scene => scene.at < scenario.end.ms())
+  })
+
   for member in scenario.members {
     for kind in member.setup.picker_kinds {
       rows = runs.map(scenes => picker_rows(scenario, scenes, member.name, kind))
