@@ -32,6 +32,7 @@ They hold with `--answer-all` too.
     goodbyes, so a relay can't bring back a service whose goodbye it has heard.
 11. No rescan goes without a query after it, unless the power goes or the run ends first.
 12. A device that has shut down has said goodbye for the last name that each of its services used.
+13. The timeline leaves every picker just as the last list shows it.
 
 ## Other rules
 - "Enough lifetime" is half of the service's full lifetime or more, as in Multicast DNS (RFC 6762,
@@ -76,6 +77,8 @@ They hold with `--answer-all` too.
   get those names and copies back as anyone's would, from the reply to their query.
 - The timeline shows a picker as it is once an instant is over. So an entry that's heard again in the
   instant of a rescan isn't shown to go.
+- An entry whose lifetime runs out exactly at the end gets its "has expired" line at that time.
+  Nothing else happens at the end: no packet is sent or arrives.
 - At a shutdown, each service says goodbye for the last name that it used, unless it has already said
   goodbye for that use. It does so even if it's probing, has lost power since, or was renamed while
   probing. A service that has never used a name says nothing.
@@ -134,4 +137,4 @@ They hold with `--answer-all` too.
   first, even at 0s.
 - A drop-out is a "has expired" line for an entry that's good, in a picker that has power, once that
   instant's events are done. An entry that a rescan removes "is gone", and so isn't one, unless its
-  lifetime is up at that very instant.
+  lifetime is up at that very instant. Nor is a line at the end, which a study stops short of.

@@ -237,6 +237,10 @@ to be woken by then, and then sends the query. Only tested: that the gaps double
 
 Only tested: that a service owes none to begin with, and that pickers then drop it and no other.
 
+**13. The last list.** Proved: nothing happens at the end itself but changes to pickers. Only
+tested: that the timeline leaves each picker as the last list shows it, in random homes that end just
+as something happens in them.
+
 src/audit.tests runs random homes with losses, relays, unpluggings and lifetimes from 5s to 75m, on
 networks that may or may not be joined, homes where rivals restart as a clash is settled, and homes
 whose pickers seldom hear the relays. It holds every event against a separate model of the rules and

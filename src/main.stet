@@ -47,6 +47,7 @@ fn print_report(scenario: Scenario, options: Options, add: fn([u8]) fails io.Err
     summary.add(instant)
   }
 
+  add(timeline.describe(simulation.finish()))
   add(summary.describe(simulation))
 }
 

@@ -86,6 +86,17 @@ pub fn Simulation.advance(edit self) -> Instant? {
   instant
 }
 
+// Call this once `advance` has returned none. No step, packet or timer falls in the end's own
+// instant, but an entry's lifetime can run out in it.
+pub fn Simulation.finish(edit self) -> Instant {
+  claim shows_nothing_expired(result)
+  claim every event in result.events { event is :picker(_) }
+
+  var instant = Instant { now: @scenario.end, events: [] }
+  for address in 0..@nodes.size { @look_at_pickers(address, edit instant) }
+  instant
+}
+
 fn Simulation.take_step(edit self, action: Action, edit instant: Instant) {
   instant.events.push(:step(action))
   match action {
