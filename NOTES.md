@@ -7,7 +7,10 @@ None.
 They hold with `--answer-all` too.
 
 1. When two devices hear each other claim one name, both pick the same winner. One keeps the name,
-   and the other takes a new one.
+   and the other takes a new one. But a name can be left to nobody if it has three or more rivals,
+   and the winner restarts just as it wins. Its claim is then the newest, so it may yield to a rival
+   that has just given way to a third, which no device can know. The rivals still end up with names
+   of their own.
 2. An expired service never appears in a picker.
 3. A device withholds an answer only if the asker's copy or another reply has enough lifetime left.
    That goes for a relay's answers too. It never withholds its own service twice running from one

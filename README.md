@@ -131,6 +131,11 @@ with `#`. Declare a device before you name it or its network. NOTES.md has the d
   it can bring that service back after a rescan, even if the relay is the device that rescanned. It
   can't bring back one whose goodbye the picker heard. But a picker forgets goodbyes when its own
   device loses power, and a relay that missed the goodbye can then bring that service back too.
+- A name can be left to nobody if three or more rivals claim it at once, and the winner restarts just
+  as it wins. Say that a gives way to c, which restarts and so has the newest claim. If b missed c's
+  probe, it gives way to a's, which was already on its way, and c then gives way to b's. No device
+  can know that the rival it hears has just given way to a third. Each still ends up with a name of
+  its own, such as "TV (2)", "TV (3)" and "TV (4)", and none goes back to "TV".
 - Names clash whatever their case, the white space between their words, their kind of apostrophe
   (' ‘ ’) or their kind of i (I İ ı i). Other look-alikes, such as a Latin and a Cyrillic "A", or a
   name with an invisible zero-width space and one without, stay different names. So a picker can
@@ -158,7 +163,8 @@ delivering the packets, waking each device when it asks to be woken, and writing
 
 Only tested: which spellings count as one name, that the new name isn't another spelling of an old
 one, that the renaming reports the right new name, and that a winner neither says goodbye nor
-reports a renaming.
+reports a renaming. So is that a name is left to nobody only as Limits says, and that the rivals then
+get names of their own.
 
 **2. Nothing expired.** Proved:
 - Whenever the simulation reads a picker, it gets no service that has expired.

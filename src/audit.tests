@@ -54,6 +54,7 @@ type Auditor {
   claims_heard: List<(Address, Service)> = [],  // in this instant, and from their own devices
   outranked: Set<Service> = Set(),  // claims that have been made, and have heard a better one
   yields: Set<(Text, ServiceId, ServiceId)> = Set(),  // the name, who gave it up, and to whom
+  contests: List<(Service, Service)> = [],  // each claim that was given up, and the one that won
   announced: Map<Service, Time> = Map(),  // when each name was last announced
   challenged: Set<Service> = Set(),  // names in use whose device has heard a rival in this instant
   last_used: Map<ServiceId, Service> = Map(),
@@ -380,12 +381,32 @@ fn Auditor.watch_renaming(edit self, address: Address, renaming: Renaming) {
   expect given_up.name.text == @name_of(given_up.id)
   @loss_counts.increment(given_up.id)
   expect renaming.new_name == @name_of(given_up.id)
+  @contests.push((given_up, winner))
+  @check_name_is_kept(given_up)
   _ = @outranked.swap_remove(given_up)
   if @devices[address].in_use.has(given_up) { @goodbyes_due.push(given_up) }
   @devices[address].probes.retain(service => service != given_up)
   @devices[address].in_use.retain(service => service != given_up)
   _ = @devices[address].settle(given_up)
   @totals.renamings.push((@now, renaming))
+}
+
+// A name is left to nobody only if it had three rivals or more, and one that won it then restarted.
+fn Auditor.check_name_is_kept(self, given_up: Service) {
+  name = given_up.name.text.lower_ascii()
+  for device, member in @scenario.members {
+    if not @wiring.reaches(device, given_up.id.device) { continue }
+    for slot, offered in member.setup.services {
+      has_name = @name_of(ServiceId { device, slot }).lower_ascii() == name
+      if has_name and offered.kind == given_up.kind { return }
+    }
+  }
+
+  contests = @contests.filter(((loser, _)) => loser == given_up or is_rival(loser, given_up))
+  expect contests.size >= 3
+  expect contests.any(((_, winner)) => {
+    contests.any(((loser, _)) => loser.id == winner.id and loser.since > winner.since)
+  })
 }
 
 fn Auditor.watch_send(edit self, address: Address, packet: Packet) {
@@ -627,6 +648,24 @@ test "so does one with rescans whose relays are seldom heard" (seed: Int, answer
 test "so does one with rescans whose services all want one name" (seed: Int, answers_all: Bool) {
   set_time_limit(120s)
   _ = audit(homes.with_rescans(homes.random_rivals(seed), seed), seed, answers_all)
+}
+
+test "rivals whose probes cross get names of their own, whenever the winner restarts" {
+  set_time_limit(120s)
+  var is_ever_left_to_nobody = false
+  lose_probe = "at 0s join l m\nlose 100% from c to b between 0s and 300ms"
+  b_misses_c = each(lose_probe, "at 25ms join l m")
+  for off_ms in 18..32 {
+    for on_ms in off_ms..off_ms + 12 {
+      restart = "at {off_ms}ms unplug c\nat {on_ms}ms plug c"
+      renamings = audit("{homes.crossing_probes}\n{b_misses_c}\n{restart}", 872)
+      if renamings.count(((_, renaming)) => renaming.new_name == "TV (2)") == 3 {
+        is_ever_left_to_nobody = true
+      }
+    }
+  }
+
+  expect is_ever_left_to_nobody
 }
 
 test "a home where only a picker has heard both rivals" {

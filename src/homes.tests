@@ -230,6 +230,19 @@ pub const hidden_clash = """
   end 80m
   """
 
+// With seed 872, c first probes at 19ms, a at 22ms and b at 25ms.
+pub const crossing_probes = """
+  device a on l
+    offers cast TV for 20s
+  device b on m
+    offers cast TV for 20s
+  device c on l
+    offers cast TV for 20s
+  device phone on l
+    browses cast
+  end 150s
+  """
+
 pub const late_defense = """
   device d0 on n0
     offers cast tv for 5s

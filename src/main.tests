@@ -734,3 +734,20 @@ test "wherever a run ends, its study stops short of that" (seed: i32) with scena
   set_time_limit(120s)
   expect_study_to_follow(busy_end_home(seed), seed, 1, answers_all: false)
 }
+
+test "three rivals can all give up a name if the winner restarts, and each gets its own"
+    with scenarios {
+  input = """
+    device a on l
+      offers cast TV for 2m
+    device b on l
+      offers cast TV for 2m
+    device c on l
+      offers cast TV for 2m
+    lose 100% from c to b between 0s and 300ms
+    at 20ms unplug c
+    at 20ms plug c
+    end 10s
+    """
+  expect_report(input, "name-left-to-nobody.txt", "- --seed 872")
+}

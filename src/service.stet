@@ -74,7 +74,7 @@ pub proof fn rivals_agree(a: Service, b: Service) {
   }
 }
 
-// Three rivals can't each lose to the next, which would leave the name to nobody.
+// Three claims can't each lose to the next. Three services can, if a restart gives one a new claim.
 pub proof fn no_circle_of_losers(a: Service, b: Service, c: Service) {
   claim not (a.beats(b) and b.beats(c) and c.beats(a))
 }
