@@ -751,3 +751,11 @@ test "three rivals can all give up a name if the winner restarts, and each gets 
     """
   expect_report(input, "name-left-to-nobody.txt", "- --seed 872")
 }
+
+test "a line that ends in a backslash is refused for that" with scenarios {
+  stderr = "livingroom: line 1: a line can't end in a backslash\n"
+  with_tool(() => {
+    expect run_command("-", input: "device a on l\\\nend 1s\n")
+      == CommandResult { exit_code: 1, stderr }
+  })
+}

@@ -60,6 +60,11 @@ test mistake_in {
   "device tv on loft"                  => "tv is declared twice"
   "offers cast Living Room for 1m"     => `expected: offers KIND "NAME" for LIFETIME`
   `offers cast "TV for 1m`             => "a quote isn't closed"
+  `offers cast "TV for 1m\`            => "a quote isn't closed"
+  `offers cast $'T\x' for 1m`          => "a $'...' word has an escape that isn't valid"
+  `offers cast TV for 1m\`             => "a line can't end in a backslash"
+  `offers cast TV for 1m # it's \`     => "nothing"
+  `device radio on loft\\`             => "nothing"
   `offers cast " " for 1m`             => "a word is blank"
   "offers cast T\u{1b}V for 1m"        => "a word has a control character in it"
   "offers cast TV for 4999ms"          => "a lifetime is 5s or more"
