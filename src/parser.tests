@@ -93,6 +93,59 @@ test mistake_in {
   "end 2m"                             => "the end is given twice"
 }
 
+type Place = between_words | in_word | in_single | in_double | in_dollar
+
+const open_quote = "a quote isn't closed"
+const last_backslash = "a line can't end in a backslash"
+const bad_escape = "a $'...' word has an escape that isn't valid"
+
+// Reads a line by the shell's rules. Of the characters below, only c makes a bad escape.
+fn quoting_mistake(line: Str) -> Str? {
+  var place = Place.between_words, at = 0, has_bad_escape = false
+  while line.get(at) is some(c) {
+    next = line.get(at + 1)
+    is_quoted = place is :in_single | :in_double | :in_dollar
+    at += 1
+    if c == '\\' and place is not :in_single {
+      if next is none and not is_quoted { return last_backslash }
+      if place is :in_dollar and next == 'c' { has_bad_escape = true }
+      if not is_quoted { place = :in_word }
+      at += 1
+    } else if is_quoted {
+      if c == (if place is :in_double { '"' } else { '\'' }) { place = :in_word }
+    } else if c == '#' and place is :between_words {
+      break
+    } else if c == '$' and next == '\'' {
+      place = :in_dollar
+      at += 1
+    } else {
+      place = match c {
+        ' ' => :between_words
+        '\'' => :in_single
+        '"' => :in_double
+        else => :in_word
+      }
+    }
+  }
+
+  if place is :in_single | :in_double | :in_dollar { return open_quote }
+  if has_bad_escape { bad_escape } else { none }
+}
+
+test "every short line is refused for just the mistake in its quoting, if it has one" {
+  set_time_limit(120s)
+  var lines: List<Text> = [""]
+  for _ in 0..6 {
+    lines = lines.flat_map(line => [" ", "c", "#", "$", "'", "\"", "\\"].map(c => "{line}{c}"))
+    for line in lines {
+      message = mistake_in(line)
+      is_about_quoting = message == open_quote or message == last_backslash or message == bad_escape
+      expect (line, if is_about_quoting { message[..] } else { none })
+        == (line, quoting_mistake(line))
+    }
+  }
+}
+
 test "a service needs a device, and a scenario needs an end" {
   expect parse("offers cast TV for 1m") fails Mistake {
     line: 1,
