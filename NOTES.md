@@ -117,6 +117,9 @@ They hold with `--answer-all` too.
   that are already joined does nothing.
 - Rescanning a device that browses nothing is a mistake too ("has no picker"), and otherwise so is
   rescanning one that has no power at that step ("is off by then").
+- A line is split into words as a shell would split it. It's refused for an open quote, or else for a
+  backslash at its end that isn't escaped or in a comment, or else for a bad escape in a `$'...'`
+  word. Each of those has its own message.
 - Each `lose` line has its own chance to lose a packet. Its period includes the start but not the end,
   and goes by when the packet arrives.
 - With `--answer-all`, neither the asker's copy nor any packet, even the device's own, makes a device

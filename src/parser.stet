@@ -34,7 +34,7 @@ pub fn parse(text: Str) -> Scenario uses nothing {
 }
 
 fn Parser.read_line(edit self, line: Str, line_number: Int) {
-  words = shlex.split(line, skip_comments: true) else fail problem("a quote isn't closed")
+  words = split_words(line) else fail quoting_problem(line)
   if words.any(word => word.char_list().any(c => c.is_unsafe_to_print())) {
     fail problem("a word has a control character in it")
   }
@@ -51,6 +51,24 @@ fn Parser.read_line(edit self, line: Str, line_number: Int) {
     "end" => @read_end(words[1..])
     else => fail problem("a line starts with device, offers, browses, relays, at, lose or end")
   }
+}
+
+fn split_words(line: Str) -> List<Text>? { shlex.split(line, skip_comments: true) }
+
+// shlex doesn't say why it can't split a line, so this finds the repair that lets it.
+fn quoting_problem(line: Str) -> Problem {
+  // The quoting stays as it was, and any escape that could be wrong becomes \n.
+  var plain = ""
+  for c in line.chars {
+    plain.push_char(if c.is_space() or c is '\\' | '\'' | '"' | '$' | '#' { c } else { 'n' })
+  }
+
+  if split_words(plain) is not none {
+    return problem("a $'...' word has an escape that isn't valid")
+  }
+
+  if split_words("{plain}n") is not none { return problem("a line can't end in a backslash") }
+  problem("a quote isn't closed")
 }
 
 fn Parser.read_device(edit self, words: [Text]) {
