@@ -22,6 +22,8 @@ const dot_above: Char = '\u{307}'
 // of i, and however an accent was typed.
 fn key_of(text: Str) -> Text {
   folded = unicode.words(unicode.name_key(text)).join(" ")
+  if folded.is_ascii() { return folded }  // The rest would slow a study with many renamings.
+
   var key = "", is_on_i = false
   for c in unicode.nfd(folded).chars {
     if is_on_i and c == dot_above { continue }  // By now, İ is an i and a dot.
