@@ -243,9 +243,9 @@ to be woken by then, and then sends the query. Only tested: that the gaps double
 
 Only tested: that a service owes none to begin with, and that pickers then drop it and no other.
 
-**13. The last list.** Proved: nothing happens at the end itself but changes to pickers. Only
-tested: that the timeline leaves each picker as the last list shows it, in random homes that end just
-as something happens in them.
+**13. The last list.** Proved: the only events at the end itself are changes to pickers. Only tested:
+that those are expiries, and that the timeline leaves each picker as the last list shows it. The
+test's random homes end just as something happens in them.
 
 src/audit.tests runs random homes with losses, relays, unpluggings and lifetimes from 5s to 75m, on
 networks that may or may not be joined, homes where rivals restart as a clash is settled, and homes

@@ -58,6 +58,7 @@ spec fn shows_nothing_expired(instant: Instant) -> Bool {
 // devices' timers. Returns none at the scenario's end.
 pub fn Simulation.advance(edit self) -> Instant? {
   claim if result is some(instant) { shows_nothing_expired(instant) }
+  claim if result is some(instant) { instant.now < @scenario.end }
 
   now = try @next_due()
   if now >= @scenario.end { return none }
@@ -89,7 +90,7 @@ pub fn Simulation.advance(edit self) -> Instant? {
 // Call this once `advance` has returned none. No step, packet or timer falls in the end's own
 // instant, but an entry's lifetime can run out in it.
 pub fn Simulation.finish(edit self) -> Instant {
-  claim shows_nothing_expired(result)
+  claim result.now == @scenario.end and shows_nothing_expired(result)
   claim every event in result.events { event is :picker(_) }
 
   var instant = Instant { now: @scenario.end, events: [] }
