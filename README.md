@@ -91,7 +91,7 @@ scenario above, `--runs 1000` prints:
 | `stale` | The time in which some entry wasn't good. |
 | `doubled` | The time in which two entries had names that would clash. |
 | `wrong` | The time in which any of those three held, counted once. |
-| `drop-outs` | How many times an entry expired while it was good. One that a rescan removes sooner isn't counted. |
+| `drop-outs` | How many times an entry expired while it was good, before the end. One that a rescan removes sooner isn't counted. |
 
 A service is within reach if it has power and is on the picker's network, and an entry is good if
 its service is using that name. NOTES.md has the details. With a row's N values sorted upward,

@@ -1,5 +1,8 @@
 # Reviews
 
+The owner has settled questions 1 to 7 below. 3 and 7 were faults, and are mended. The rest stay as
+the program has them.
+
 ## 2027-01-07, at 81ea142
 No bug was found.
 
