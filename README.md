@@ -127,6 +127,12 @@ with `#`. Declare a device before you name it or its network. NOTES.md has the d
 - A replacement doesn't push an unplugged device out of pickers. A picker can show both under one
   name for up to the old one's whole lifetime, which is 75 minutes for a service offered for 75m.
   A rescan clears it from that device's pickers.
+- Until an unplugged television expires, each query makes its replacement announce itself, though
+  the answer counts as saved. With lifetimes of 75m and one phone, that home sends 159 packets in 70
+  minutes, against 87 if the old television is shut down.
+- On a lossy network, a rescan can hide a working television for minutes, since the picker empties
+  and its queries slow down. In 1000 runs at 30% loss, it hid one for 15 s at p95, and for 243 s at
+  worst.
 - A relay may still answer for a device that was unplugged, until half of the lifetime is gone. So
   it can bring that service back after a rescan, even if the relay is the device that rescanned. It
   can't bring back one whose goodbye the picker heard. But a picker forgets goodbyes when its own
@@ -222,7 +228,7 @@ Only tested: that the marks keep up with each change, including a rescan's empty
 that the study has the picker's real entries and the right networks, when fills start, what's stale
 or doubled, and the drop-outs.
 
-**10. Only what's heard since a rescan.** Proved:
+**10. A rescan.** Proved:
 - A rescan empties each of the device's pickers, and a service comes back only if the device hears
   of it again. Nothing else in the device changes.
 - Once a picker has recorded a service's goodbye, it doesn't list that service again, even after a
@@ -231,11 +237,11 @@ or doubled, and the drop-outs.
 Only tested: that a picker records each goodbye that its device hears, that it keeps those records
 until the power goes, and that it fills again.
 
-**11. A query after a rescan.** Proved: a rescan makes each picker's query due at once, or a second
+Also proved: a rescan makes each picker's query due at once, or a second
 after its last one if that's later. No packet and no further rescan puts that off. The device asks
 to be woken by then, and then sends the query. Only tested: that the gaps double from 1 s again.
 
-**12. A goodbye at a shutdown.** Proved:
+**11. A goodbye at a shutdown.** Proved:
 - Once a service announces a name, it owes a goodbye for it. It still does after a loss of power, or
   after losing a name that it's only probing for. That ends only when it says the goodbye or
   announces a later claim.
@@ -243,7 +249,7 @@ to be woken by then, and then sends the query. Only tested: that the gaps double
 
 Only tested: that a service owes none to begin with, and that pickers then drop it and no other.
 
-**13. The last list.** Proved: the only events at the end itself are changes to pickers. Only tested:
+**12. The last list.** Proved: the only events at the end itself are changes to pickers. Only tested:
 that those are expiries, and that the timeline leaves each picker as the last list shows it. The
 test's random homes end just as something happens in them.
 
