@@ -168,10 +168,14 @@ test "a mistake in the scenario exits with 1, and one in the command with 2" wit
 
 const reports = embed "golden/"
 
-fn expect_report(input: Str, file_name: Str, command: Str = "-") {
+fn golden(file_name: Str) -> Text {
   (_, report) = reports.first_where(file => file.0 == file_name) else panic("it's in golden/")
+  report.utf8_lossy()
+}
+
+fn expect_report(input: Str, file_name: Str, command: Str = "-") {
   with_tool(() => {
-    expect run_command(command, input: input) == CommandResult { stdout: report.utf8_lossy() }
+    expect run_command(command, input: input) == CommandResult { stdout: golden(file_name) }
   })
 }
 
@@ -757,5 +761,106 @@ test "a line that ends in a backslash is refused for that" with scenarios {
   with_tool(() => {
     expect run_command("-", input: "device a on l\\\nend 1s\n")
       == CommandResult { exit_code: 1, stderr }
+  })
+}
+
+test "a clash between joined networks stays open while no picker of its kind asks" with scenarios {
+  input = """
+    device a on lounge
+      offers cast TV for 2m
+      offers audio Radio for 2m
+      browses audio
+    device b on loft
+      offers cast tv for 2m
+    at 5s join lounge loft
+    end 10m
+    """
+  expect_report(input, "open-clash.txt")
+}
+
+test "a device leaves one answer to a relay that isn't heard, and gives the next itself"
+    with scenarios {
+  input = """
+    device tv on home
+      offers cast TV for 2m
+    device hub on home
+      relays
+    device phone on home unplugged
+      browses cast
+    lose 100% from tv between 0s and 500ms
+    lose 100% from hub to phone
+    at 3s plug phone
+    end 7s
+    """
+  expect_report(input, "second-chance.txt", "- --packets")
+}
+
+test "a picker's query settles a clash after a join, and the loser says goodbye just once"
+    with scenarios {
+  input = """
+    device old on lounge
+      offers cast TV for 2m
+    device new on loft unplugged
+      offers cast TV for 2m
+    device phone on lounge unplugged
+      browses cast
+    at 2s plug new
+    at 5s join lounge loft
+    at 5s plug phone
+    at 5.5s shutdown new
+    end 6s
+    """
+  expect_report(input, "join-clash.txt", "- --packets")
+}
+
+test "a device's two services of one name each get a number, and keep it through a restart"
+    with scenarios {
+  input = """
+    device a on l
+      offers cast "TV (2019)" for 2m
+    device b on l unplugged
+      offers cast "TV (2019)" for 2m
+      offers cast "TV (2019)" for 2m
+    device phone on l
+      browses cast
+    at 3s plug b
+    at 8s shutdown b
+    at 9s shutdown a
+    at 10s plug b
+    end 15s
+    """
+  expect_report(input, "twin-services.txt")
+}
+
+test "a file may have a byte-order mark, CR LF, comments and wide characters" with scenarios {
+  den = "\u{feff}# The den\r\ndevice テレビ on den\r\n"
+    + "  offers cast \"Ann's #1\" for 1m30s  # the big one\r\n"
+    + "device phone on den\r\n  browses cast\r\n\r\nend 2.5s\r\n"
+  scenarios.run(main, autostart: false, files: [("homes/den.txt", den)], () => {
+    expect run_command("homes/den.txt") == CommandResult { stdout: golden("wide-name.txt") }
+  })
+}
+
+test "steps are checked in order of time, and a mistake names its own line" with scenarios {
+  input =
+    "device tv on l\n  browses cast\nat 9s unplug tv\nat 7s rescan tv\nat 8s shutdown tv\nend 10s\n"
+  stderr = "livingroom: line 3: tv is already off by then\n"
+  with_tool(() => {
+    expect run_command("-", input: input) == CommandResult { exit_code: 1, stderr }
+  })
+}
+
+test "a bad escape in a closed quote is refused for that" with scenarios {
+  stderr = "livingroom: line 1: a $'...' word has an escape that isn't valid\n"
+  with_tool(() => {
+    expect run_command("-", input: "device a on $'l\\c'\nend 1s\n")
+      == CommandResult { exit_code: 1, stderr }
+  })
+}
+
+test "a file that can't be read exits with 2, and is named" with scenarios {
+  stderr = "livingroom: \"missing.txt\": no such file or folder\n"
+  with_tool(() => {
+    expect run_command("missing.txt") == CommandResult { exit_code: 2, stderr }
   })
 }
