@@ -49,7 +49,7 @@ pub type Device {
   rng: Rng,
   pub readonly is_on: Bool = false,
   earliest_start: Time = 0s,         // for its offers, after a loss of power
-  pub readonly offers: List<Offer>,  // all that it remembers through a loss of power
+  pub readonly offers: List<Offer>,  // whose names and owed goodbyes outlast a loss of power
   pub readonly pickers: List<Picker> = [],
   responder: Responder = Responder(),
   overheard: Cache = Cache(),  // other devices' services, which only a relay keeps
@@ -109,9 +109,6 @@ pub fn Device.unplug(edit self, now: Time) {
 pub fn Device.shut_down(edit self, now: Time) -> List<Act> {
   require @is_on
   claim @earliest_start == now + 10ms
-  claim every offer in old @offers {
-    if offer.is_in_use() { says_goodbye(result, offer.service) }
-  }
 
   // It says each goodbye that it owes, in order, and nothing else. None is left to be said again.
   claim result == owed_goodbyes(old @offers)
@@ -119,7 +116,7 @@ pub fn Device.shut_down(edit self, now: Time) -> List<Act> {
 
   var goodbyes = List<Act>()
   for edit offer in @offers {
-    if offer.withdraw() is some(service) { goodbyes.push(:send(:goodbye(service))) }
+    if offer.withdraw() is some(goodbye) { goodbyes.push(:send(goodbye)) }
   }
 
   @unplug(now)
@@ -333,7 +330,7 @@ fn Device.hear_claim(edit self, rival: Service, now: Time, edit acts: List<Act>)
       :lost(loss) => {
         new_name = offer.service.name.text
         acts.push(:rename(Renaming { given_up: loss.given_up, new_name, winner: rival.id.device }))
-        if loss.was_in_use { acts.push(:send(:goodbye(loss.given_up))) }
+        if loss.goodbye is some(goodbye) { acts.push(:send(goodbye)) }
       }
     }
   }

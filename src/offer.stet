@@ -50,7 +50,8 @@ pub proof fn a_loser_has_a_new_name(before: Offer, after: Offer) {
 // What an offer makes of another service's claim.
 pub type Verdict = no_clash | kept | lost(Loss)
 
-pub data Loss { given_up: Service, was_in_use: Bool }
+// There's no goodbye to send for a name that was only being probed for.
+pub data Loss { given_up: Service, goodbye: Packet? }
 
 // The offer does nothing useful until `start` is called.
 pub fn Offer.new(id: ServiceId, kind: Str, name: Str, lifetime: Duration) -> Offer {
@@ -100,10 +101,10 @@ pub fn Offer.wake(edit self, now: Time) -> Packet? {
   :announcement(@service)
 }
 
-// Stops using the name, and returns the claim to say goodbye for, if one is owed.
-pub fn Offer.withdraw(edit self) -> Service? {
+// Stops using the name, and returns the goodbye to send, if one is owed.
+pub fn Offer.withdraw(edit self) -> Packet? {
   @sent = 0
-  @goodbye_owed.take()
+  :goodbye(try @goodbye_owed.take())
 }
 
 // The name is in use, and its last announcement arrived before now.
@@ -133,7 +134,8 @@ pub fn Offer.hear_claim(edit self, rival: Service, now: Time, edit rng: Rng) -> 
   claim (result is :no_clash) == not (old @service).clashes_with(rival)
   claim (result is :lost(_)) == ((old @service).loses_to(rival) and now >= old @starts)
   claim if result is :lost(loss) {
-    loss == Loss { given_up: old @service, was_in_use: (old self).is_in_use() }
+    loss.given_up == old @service
+      and loss.goodbye == (if (old self).is_in_use() { Packet.goodbye(old @service) } else { none })
       and @has_given_way(old self)
       and @attempt == old @attempt + 1
       and @starts == now
@@ -144,8 +146,8 @@ pub fn Offer.hear_claim(edit self, rival: Service, now: Time, edit rng: Rng) -> 
   if not @service.clashes_with(rival) { return :no_clash }
   if @service.beats(rival) or now < @starts { return :kept }
 
-  loss = Loss { given_up: @service, was_in_use: @is_in_use() }
-  if loss.was_in_use { _ = @withdraw() }  // The device says goodbye for `given_up`.
+  goodbye = if @is_in_use() { @withdraw() } else { none }
+  loss = Loss { given_up: @service, goodbye }
   @attempt += 1
   @service.name = Name("{@wanted} ({@attempt})")
   @start(now, edit rng)

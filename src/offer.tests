@@ -40,12 +40,12 @@ test "each loss takes the next number, and probes again" {
   offer.finish_probing()
   first = offer.service
   expect offer.hear_claim(cast(0, "tv (2019)"), 20s, edit rng)
-    == :lost(Loss { given_up: first, was_in_use: true })
+    == :lost(Loss { given_up: first, goodbye: :goodbye(first) })
   expect offer.service.name.text == "TV (2019) (2)" and offer.service.since >= 20s
   expect not offer.is_in_use()
 
   expect offer.hear_claim(cast(2, "TV (2019) (2)"), 21s, edit rng)
-    is :lost(Loss { was_in_use: false, .. })
+    is :lost(Loss { goodbye: none, .. })
   expect offer.service.name.text == "TV (2019) (3)"
 }
 
