@@ -45,13 +45,12 @@ pub type Device {
   address: Address,
   picker_kinds: List<Text>,
   is_relay: Bool,
-  answers_all: Bool,  // whatever the asker knows and others say, to show what withholding saves
   rng: Rng,
   pub readonly is_on: Bool = false,
   earliest_start: Time = 0s,         // for its offers, after a loss of power
   pub readonly offers: List<Offer>,  // whose names and owed goodbyes outlast a loss of power
   pub readonly pickers: List<Picker> = [],
-  responder: Responder = Responder(),
+  responder: Responder,
   overheard: Cache = Cache(),  // other devices' services, which only a relay keeps
 }
   // So a relay can't answer for one of its own names from a copy, before or after it's in use.
@@ -71,9 +70,9 @@ pub fn Device.new(address: Address, setup: Setup, rng: Rng, answers_all: Bool = 
     address,
     picker_kinds: setup.picker_kinds,
     is_relay: setup.is_relay,
-    answers_all,
     rng,
     offers,
+    responder: Responder(answers_all),
   }
 }
 
@@ -95,13 +94,14 @@ pub fn Device.plug_in(edit self, now: Time) {
 pub fn Device.unplug(edit self, now: Time) {
   claim not @is_on and @pickers.is_empty() and @overheard.entries.is_empty()
   claim @responder.owed.is_empty() and @responder.left_to_relay.is_empty()
+  claim @responder.answers_all == old @responder.answers_all
   claim @earliest_start == now + 10ms
   claim @offers == old @offers
 
   @is_on = false
   @earliest_start = now + restart_time
   @pickers.clear()
-  @responder = Responder()
+  @responder = Responder(@responder.answers_all)
   @overheard = Cache()
 }
 
@@ -265,7 +265,7 @@ pub fn Device.hear(edit self, sender: Address, packet: Packet, now: Time) -> Lis
       if (old self).can_give(record, now) and record.service.kind == query.kind {
         is_firm = (old @responder).must_be_firm(sender, record.service)
         @responder.owed.has(Debt { asker: sender, service: record.service, is_firm })
-          or (is_listed(query.known, record.service) and not @answers_all)
+          or (is_listed(query.known, record.service) and not old @responder.answers_all)
       }
     }
   }
@@ -283,7 +283,7 @@ pub fn Device.hear(edit self, sender: Address, packet: Packet, now: Time) -> Lis
   }
 
   // With `answers_all`, no packet cancels one at all.
-  claim if @answers_all {
+  claim if old @responder.answers_all {
     every debt in old @responder.owed { @responder.owed.has(debt) }
   }
 
@@ -408,7 +408,7 @@ fn Device.hear_record(edit self, sender: Address, record: Record, now: Time, edi
     @responder.owed.has(debt) or stands_in_for(record, debt.service)
   }
 
-  claim if @answers_all { @responder == old @responder }
+  claim if old @responder.answers_all { @responder == old @responder }
   claim sender == @address or @only_leaves_to_relay(old self)
   claim (old @responder.left_to_relay).is_prefix_of(@responder.left_to_relay)
 
@@ -418,9 +418,7 @@ fn Device.hear_record(edit self, sender: Address, record: Record, now: Time, edi
     @hear_relayed_claim(record.service, now, edit acts)
   }
 
-  dropped_count = if @answers_all {
-    0
-  } else if record.service.id.device == @address and sender != @address {
+  dropped_count = if record.service.id.device == @address and sender != @address {
     @responder.leave_to_relay(record)
   } else {
     @responder.overhear(record)
@@ -452,13 +450,7 @@ fn Device.hear_query(edit self, asker: Address, query: Query, now: Time, edit ac
   // The wait keeps devices from all replying at once, and lets one reply serve several askers. A
   // relay's is short enough that the others hear its reply before they would send their own.
   wait_ms = if @is_relay { @rng.between(1, 14) } else { @rng.between(20, 120) }
-  due = now + wait_ms * 1ms
-  withheld = if @answers_all {
-    @responder.hear_query(asker, Query { kind: query.kind, known: Map() }, answers, due)
-  } else {
-    @responder.hear_query(asker, query, answers, due)
-  }
-
+  withheld = @responder.hear_query(asker, query, answers, now + wait_ms * 1ms)
   note_withheld(:asker_knows, withheld, edit acts)
 }
 

@@ -19,10 +19,11 @@ pub fn has_enough_left(record: Record) -> Bool {
   left >= record.service.lifetime - left
 }
 
-fn covers(record: Record, service: Service) -> Bool {
-  claim result == stands_in_for(record, service)
+// Whether this record is a reason to withhold the answer, in a query or in another reply.
+fn covers(record: Record, service: Service, answers_all: Bool) -> Bool {
+  claim result == (not answers_all and stands_in_for(record, service))
 
-  record.service == service and has_enough_left(record)
+  not answers_all and record.service == service and has_enough_left(record)
 }
 
 // The answer that one query waits for. If it's firm, and for the device's own service, no relay's
@@ -30,6 +31,7 @@ fn covers(record: Record, service: Service) -> Bool {
 pub data Debt { asker: Address, service: Service, is_firm: Bool }
 
 pub type Responder {
+  pub readonly answers_all: Bool,  // whatever others know or say, to show what withholding saves
   pub readonly owed: List<Debt> = [],
   pub readonly due: Time = 0s,                  // when they're to be sent, if any are owed
   pub readonly left_to_relay: List<Debt> = [],  // each until its asker's next query of that kind
@@ -48,7 +50,7 @@ pub spec fn Responder.must_be_firm(self, asker: Address, service: Service) -> Bo
 // `shared` has a record's service once for each asker after the first that wanted it.
 pub data Reply { records: List<Record>, shared: List<ServiceId> }
 
-pub fn Responder.new() -> Responder { Responder {} }
+pub fn Responder.new(answers_all: Bool = false) -> Responder { Responder { answers_all } }
 
 pub fn Responder.next_due(self) -> Time? {
   if @owed.is_empty() { none } else { @due }
@@ -66,15 +68,17 @@ pub fn Responder.hear_query(
   claim @owed
     == old @owed
       + answers
-        .filter(service => not is_listed(query.known, service))
+        .filter(service => @answers_all or not is_listed(query.known, service))
         .map(service => Debt { asker, service, is_firm: (old self).must_be_firm(asker, service) })
   claim every service in answers {
-    is_listed(query.known, service)
+    (not @answers_all and is_listed(query.known, service))
       or @owed.has(Debt { asker, service, is_firm: (old self).must_be_firm(asker, service) })
   }
 
   claim result
-    == answers.filter(service => is_listed(query.known, service)).map(service => service.id)
+    == answers
+      .filter(service => not @answers_all and is_listed(query.known, service))
+      .map(service => service.id)
   claim @due == if (old @owed).is_empty() { due } else { old @due }
   claim @left_to_relay
     == (old @left_to_relay).filter(debt => debt.asker != asker or debt.service.kind != query.kind)
@@ -88,7 +92,7 @@ pub fn Responder.hear_query(
 
   var withheld = List<ServiceId>()
   for service in answers {
-    if query.known.get(service.id) is some(record) and covers(record, service) {
+    if query.known.get(service.id) is some(record) and covers(record, service, @answers_all) {
       withheld.push(service.id)
     } else {
       is_firm = earlier.any(debt => debt.service == service and not debt.is_firm)
@@ -103,11 +107,11 @@ pub fn Responder.hear_query(
 // the query never counts, since the asker has just shown that it missed that one.
 pub fn Responder.overhear(edit self, record: Record) -> Int {
   claim every debt in old @owed { @owed.has(debt) or stands_in_for(record, debt.service) }
-  claim @owed == (old @owed).filter(debt => not stands_in_for(record, debt.service))
+  claim @owed == (old @owed).filter(debt => @answers_all or not stands_in_for(record, debt.service))
   claim result == (old @owed).size - @owed.size
 
   size_before = @owed.size
-  @owed.retain(debt => not covers(record, debt.service))
+  @owed.retain(debt => not covers(record, debt.service, @answers_all))
   size_before - @owed.size
 }
 
@@ -118,18 +122,20 @@ pub fn Responder.leave_to_relay(edit self, record: Record) -> Int {
       or (stands_in_for(record, debt.service) and not debt.is_firm and @left_to_relay.has(debt))
   }
 
-  claim @owed == (old @owed).filter(debt => debt.is_firm or not stands_in_for(record, debt.service))
+  claim @owed == (old @owed).filter(
+    debt => @answers_all or debt.is_firm or not stands_in_for(record, debt.service)
+  )
   claim (old @left_to_relay).is_prefix_of(@left_to_relay)
   claim result == (old @owed).size - @owed.size
 
   size_before = @owed.size
-  @left_to_relay.append(@owed.filter(debt => can_leave_to_relay(debt, record)))
-  @owed.retain(debt => not can_leave_to_relay(debt, record))
+  @left_to_relay.append(@owed.filter(debt => can_leave_to_relay(debt, record, @answers_all)))
+  @owed.retain(debt => not can_leave_to_relay(debt, record, @answers_all))
   size_before - @owed.size
 }
 
-fn can_leave_to_relay(debt: Debt, record: Record) -> Bool {
-  not debt.is_firm and covers(record, debt.service)
+fn can_leave_to_relay(debt: Debt, record: Record, answers_all: Bool) -> Bool {
+  not debt.is_firm and covers(record, debt.service, answers_all)
 }
 
 // Gives all that's owed in one reply. `answers` is what the device can say now, so a name that it
