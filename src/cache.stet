@@ -104,3 +104,11 @@ pub fn Cache.records(self, now: Time) -> List<Record> {
 
   @live_entries(now).map(entry => Record { service: entry.service, left: entry.expires - now })
 }
+
+// Returns none unless `records` has this service.
+pub fn Cache.time_left(self, service: Service, now: Time) -> Duration? {
+  claim every left: Duration { (result == left) == @has_copy(Record { service, left }, now) }
+
+  entry = try @entries.get(service.id)
+  if entry.service == service and entry.is_live(now) { entry.expires - now } else { none }
+}

@@ -149,6 +149,16 @@ fn Device.answers(self, now: Time) -> List<Record> {
   own + @overheard.records(now).filter(record => has_enough_left(record))
 }
 
+// Whether `answers` has this service. A relay asks for each record that it hears, so this doesn't
+// build the whole list.
+fn Device.can_answer_for(self, service: Service, now: Time) -> Bool {
+  claim result == any left: Duration { @can_give(Record { service, left }, now) }
+
+  (@is_on and @offers.any(offer => offer.is_in_use() and offer.service == service))
+    or (@overheard.time_left(service, now) is some(left)
+      and has_enough_left(Record { service, left }))
+}
+
 // When the device next needs `wake`, unless it hears something first.
 pub fn Device.next_due(self, now: Time) -> Time? {
   claim if @is_on and not @responder.owed.is_empty() {
@@ -431,15 +441,6 @@ fn Device.hear_record(edit self, sender: Address, record: Record, now: Time, edi
 
   if @relays_for(record.service) { @overheard.hear(record, now) }
   for edit picker in @pickers { picker.hear(record, now) }
-}
-
-// Since the query, the name may have been given up, or a relay's copy may have grown too old.
-fn Device.can_answer_for(self, service: Service, now: Time) -> Bool {
-  if @offers.any(offer => offer.service == service) { return true }
-  @overheard.entries.get(service.id) is some(entry)
-    and entry.service == service
-    and entry.is_live(now)
-    and has_enough_left(Record { service, left: entry.expires - now })
 }
 
 fn Device.hear_query(edit self, asker: Address, query: Query, now: Time, edit acts: List<Act>) {
