@@ -81,14 +81,12 @@ pub fn Device.hear(edit self, sender: Address, packet: Packet, now: Time) -> Lis
 }
 
 fn Device.hear_claim(edit self, rival: Service, now: Time, edit acts: List<Act>) {
-  claim (old acts).is_prefix_of(acts)
+  claim @speaks_sparingly(old self, acts, old acts, now)
   claim all_respond(old @offers, @offers, acts, rival.id.device, :probe(rival), now)
-  claim if @is_on { (old self).only_speaks_of_its_names(acts[(old acts).size..]) }
-  claim every service: Service {
-    most_defenses(service, acts, @offers, now) <= most_defenses(service, old acts, old @offers, now)
-  }
 
   for edit offer in @offers {
+    invariant if @is_on { (old self).only_speaks_of_its_names(acts[(old acts).size..]) }
+
     match offer.hear_claim(rival, now, edit @rng) {
       :no_clash => {}
       :kept => if offer.defend(now) is some(packet) { acts.push(:send(packet)) }
@@ -104,15 +102,10 @@ fn Device.hear_claim(edit self, rival: Service, now: Time, edit acts: List<Act>)
 // A claim that's passed on, in a relay's reply or a picker's query, may be from a device that has
 // gone, so nobody yields to one. Speaking up settles the clash if the rival is still there.
 fn Device.hear_relayed_claim(edit self, rival: Service, now: Time, edit acts: List<Act>) {
-  claim (old acts).is_prefix_of(acts)
+  claim @speaks_sparingly(old self, acts, old acts, now)
   claim @offers.size == (old @offers).size
   claim every slot, before in old @offers {
     keeps_name(before, @offers[slot], acts, before.service.clashes_with(rival), now)
-  }
-
-  claim if @is_on { (old self).only_speaks_of_its_names(acts[(old acts).size..]) }
-  claim every service: Service {
-    most_defenses(service, acts, @offers, now) <= most_defenses(service, old acts, old @offers, now)
   }
 
   for edit offer in @offers {
@@ -123,15 +116,10 @@ fn Device.hear_relayed_claim(edit self, rival: Service, now: Time, edit acts: Li
 
 // A picker that knows both rivals gives neither a reason to reply, so this is how they meet.
 fn Device.hear_listed_claims(edit self, query: Query, now: Time, edit acts: List<Act>) {
-  claim (old acts).is_prefix_of(acts)
+  claim @speaks_sparingly(old self, acts, old acts, now)
   claim @offers.size == (old @offers).size
   claim every slot, before in old @offers {
     keeps_name(before, @offers[slot], acts, has_rival(:query(query), before.service), now)
-  }
-
-  claim if @is_on { (old self).only_speaks_of_its_names(acts[(old acts).size..]) }
-  claim every service: Service {
-    most_defenses(service, acts, @offers, now) <= most_defenses(service, old acts, old @offers, now)
   }
 
   for _, record in query.known {
@@ -160,14 +148,10 @@ fn Device.hear_goodbye(edit self, service: Service, now: Time) {
 }
 
 fn Device.hear_record(edit self, sender: Address, record: Record, now: Time, edit acts: List<Act>) {
-  claim (old acts).is_prefix_of(acts)
+  claim @speaks_sparingly(old self, acts, old acts, now)
   claim all_respond(old @offers, @offers, acts, sender, :reply([record]), now)
-  claim if @is_on { (old self).only_speaks_of_its_names(acts[(old acts).size..]) }
   claim @is_renewed_only_by(old self, [record], now)
   claim @puts_off_no_query(old self)
-  claim every service: Service {
-    most_defenses(service, acts, @offers, now) <= most_defenses(service, old acts, old @offers, now)
-  }
 
   claim every debt in old @responder.owed {
     @responder.owed.has(debt) or stands_in_for(record, debt.service)

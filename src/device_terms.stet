@@ -230,6 +230,23 @@ spec fn Device.only_speaks_of_its_names(self, acts: [Act]) -> Bool {
   }
 }
 
+// What holds for each step of hearing a packet. It adds to the earlier acts, sends nothing but what
+// concerns its names in use, and defends a name only if it could still do so before.
+spec fn Device.speaks_sparingly(
+  self,
+  before: Device,
+  acts: [Act],
+  earlier: [Act],
+  now: Time,
+) -> Bool {
+  earlier.is_prefix_of(acts)
+    and (not @is_on or before.only_speaks_of_its_names(acts[earlier.size..]))
+    and every service: Service {
+      most_defenses(service, acts, @offers, now)
+        <= most_defenses(service, earlier, before.offers, now)
+    }
+}
+
 spec fn records_in(packet: Packet) -> [Record] {
   match packet {
     :announcement(service) => [Record.fresh(service)]
