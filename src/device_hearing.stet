@@ -80,6 +80,41 @@ pub fn Device.hear(edit self, sender: Address, packet: Packet, now: Time) -> Lis
   acts
 }
 
+fn Device.hear_record(edit self, sender: Address, record: Record, now: Time, edit acts: List<Act>) {
+  claim @speaks_sparingly(old self, acts, old acts, now)
+  claim all_respond(old @offers, @offers, acts, sender, :reply([record]), now)
+  claim @is_renewed_only_by(old self, [record], now)
+  claim @puts_off_no_query(old self)
+  claim every debt in old @responder.owed {
+    @responder.owed.has(debt) or stands_in_for(record, debt.service)
+  }
+
+  claim if old @responder.answers_all { @responder == old @responder }
+  claim sender == @address or @only_leaves_to_relay(old self)
+  claim (old @responder.left_to_relay).is_prefix_of(@responder.left_to_relay)
+
+  @settle_names(sender, record.service, now, edit acts)
+  @drop_debts(sender, record, now, edit acts)
+  @keep_copy(record, now)  // This comes last, since `drop_debts` goes by the copy that it had.
+}
+
+// ## Names
+
+fn Device.settle_names(
+  edit self,
+  sender: Address,
+  rival: Service,
+  now: Time,
+  edit acts: List<Act>,
+) {
+  if sender == rival.id.device {
+    @hear_claim(rival, now, edit acts)
+  } else {
+    @hear_relayed_claim(rival, now, edit acts)
+  }
+}
+
+// The rival's own device is speaking, so an offer with the worse claim gives way.
 fn Device.hear_claim(edit self, rival: Service, now: Time, edit acts: List<Act>) {
   claim @speaks_sparingly(old self, acts, old acts, now)
   claim all_respond(old @offers, @offers, acts, rival.id.device, :probe(rival), now)
@@ -140,56 +175,57 @@ fn Device.hear_listed_claims(edit self, query: Query, now: Time, edit acts: List
   }
 }
 
-fn Device.relays_for(self, service: Service) -> Bool { @is_relay and service.id.device != @address }
+// ## Answers
 
-fn Device.hear_goodbye(edit self, service: Service, now: Time) {
-  for edit picker in @pickers { picker.hear_goodbye(service, now) }
-  if @relays_for(service) { @overheard.hear_goodbye(service, now) }
-}
+// The wait keeps devices from all replying at once, and lets one reply serve several askers.
+const shortest_wait_ms = 20
+const longest_wait_ms = 120
 
-fn Device.hear_record(edit self, sender: Address, record: Record, now: Time, edit acts: List<Act>) {
-  claim @speaks_sparingly(old self, acts, old acts, now)
-  claim all_respond(old @offers, @offers, acts, sender, :reply([record]), now)
-  claim @is_renewed_only_by(old self, [record], now)
-  claim @puts_off_no_query(old self)
-
-  claim every debt in old @responder.owed {
-    @responder.owed.has(debt) or stands_in_for(record, debt.service)
-  }
-
-  claim if old @responder.answers_all { @responder == old @responder }
-  claim sender == @address or @only_leaves_to_relay(old self)
-  claim (old @responder.left_to_relay).is_prefix_of(@responder.left_to_relay)
-
-  if sender == record.service.id.device {
-    @hear_claim(record.service, now, edit acts)
-  } else {
-    @hear_relayed_claim(record.service, now, edit acts)
-  }
-
-  dropped_count = if record.service.id.device == @address and sender != @address {
-    @responder.leave_to_relay(record)
-  } else {
-    @responder.overhear(record)
-  }
-
-  // An answer that couldn't have been sent isn't withheld. Ask before this record renews the copy.
-  if dropped_count > 0 and @can_answer_for(record.service, now) {
-    note_withheld(:other_reply, List.filled(dropped_count, record.service.id), edit acts)
-  }
-
-  if @relays_for(record.service) { @overheard.hear(record, now) }
-  for edit picker in @pickers { picker.hear(record, now) }
-}
+// A relay's is short enough that the others hear its reply before they would send their own.
+const shortest_relay_wait_ms = 1
+const longest_relay_wait_ms = 14
 
 fn Device.hear_query(edit self, asker: Address, query: Query, now: Time, edit acts: List<Act>) {
   answers =
     @answers(now).map(record => record.service).filter(service => service.kind == query.kind)
   if answers.is_empty() { return }
 
-  // The wait keeps devices from all replying at once, and lets one reply serve several askers. A
-  // relay's is short enough that the others hear its reply before they would send their own.
-  wait_ms = if @is_relay { @rng.between(1, 14) } else { @rng.between(20, 120) }
+  wait_ms = if @is_relay {
+    @rng.between(shortest_relay_wait_ms, longest_relay_wait_ms)
+  } else {
+    @rng.between(shortest_wait_ms, longest_wait_ms)
+  }
+
   withheld = @responder.hear_query(asker, query, answers, now + wait_ms * 1ms)
   note_withheld(:asker_knows, withheld, edit acts)
+}
+
+// Withholds the answers that this record has made needless.
+fn Device.drop_debts(edit self, sender: Address, record: Record, now: Time, edit acts: List<Act>) {
+  is_relayed_for_it = record.service.id.device == @address and sender != @address
+  dropped_count = if is_relayed_for_it {
+    @responder.leave_to_relay(record)
+  } else {
+    @responder.overhear(record)
+  }
+
+  // Since the query, the name may have been given up, or a relay's copy may have grown too old. An
+  // answer that couldn't have been sent doesn't count as withheld.
+  if dropped_count > 0 and @can_answer_for(record.service, now) {
+    note_withheld(:other_reply, List.filled(dropped_count, record.service.id), edit acts)
+  }
+}
+
+// ## Copies
+
+fn Device.relays_for(self, service: Service) -> Bool { @is_relay and service.id.device != @address }
+
+fn Device.keep_copy(edit self, record: Record, now: Time) {
+  if @relays_for(record.service) { @overheard.hear(record, now) }
+  for edit picker in @pickers { picker.hear(record, now) }
+}
+
+fn Device.hear_goodbye(edit self, service: Service, now: Time) {
+  if @relays_for(service) { @overheard.hear_goodbye(service, now) }
+  for edit picker in @pickers { picker.hear_goodbye(service, now) }
 }
