@@ -1,6 +1,50 @@
 // The terms in which a device's claims are written. None of this runs.
 part of device
 
+// ## Names: what a device says about them
+
+spec fn probes_for(acts: [Act], service: Service) -> Bool {
+  any act in acts { act is :send(:probe(sent)) and sent == service }
+}
+
+spec fn announces(acts: [Act], service: Service) -> Bool {
+  any act in acts { act is :send(:announcement(sent)) and sent == service }
+}
+
+spec fn says_goodbye(acts: [Act], service: Service) -> Bool {
+  any act in acts { act is :send(:goodbye(sent)) and sent == service }
+}
+
+spec fn reports_renaming(acts: [Act], service: Service) -> Bool {
+  any act in acts { act is :rename(renaming) and renaming.given_up == service }
+}
+
+spec fn owed_goodbyes(offers: [Offer]) -> [Act] {
+  offers.filter_map(offer => offer.goodbye_owed).map(service => Act.send(:goodbye(service)))
+}
+
+// The offer keeps its claim, and counts only the probes and announcements that are sent. From its
+// first announcement, that claim is the one for which it owes a goodbye.
+spec fn counts_what_is_sent(before: Offer, after: Offer, acts: [Act], now: Time) -> Bool {
+  after.service == before.service
+    and after.starts == before.starts
+    and before.sent <= after.sent <= before.sent + 1
+    and (after.sent == before.sent or before.sent >= 3 or probes_for(acts, before.service))
+    and if after.sent > before.sent and after.is_in_use() {
+      after.announced == now
+        and after.goodbye_owed == before.service
+        and announces(acts, before.service)
+    } else {
+      after.announced == before.announced and after.goodbye_owed == before.goodbye_owed
+    }
+}
+
+spec fn Device.uses_name(self, service: Service) -> Bool {
+  @is_on and any offer in @offers { offer.is_in_use() and offer.service == service }
+}
+
+// ## Names: how a device responds to a rival
+
 // The service's own device says that it has the name, and it has the better claim.
 spec fn outranks(record: Record, sender: Address, own: Service) -> Bool {
   record.service.id.device == sender and own.loses_to(record.service)
@@ -28,26 +72,6 @@ spec fn has_rival(packet: Packet, own: Service) -> Bool {
   }
 }
 
-spec fn announces(acts: [Act], service: Service) -> Bool {
-  any act in acts { act is :send(:announcement(sent)) and sent == service }
-}
-
-spec fn probes_for(acts: [Act], service: Service) -> Bool {
-  any act in acts { act is :send(:probe(sent)) and sent == service }
-}
-
-spec fn says_goodbye(acts: [Act], service: Service) -> Bool {
-  any act in acts { act is :send(:goodbye(sent)) and sent == service }
-}
-
-spec fn owed_goodbyes(offers: [Offer]) -> [Act] {
-  offers.filter_map(offer => offer.goodbye_owed).map(service => Act.send(:goodbye(service)))
-}
-
-spec fn reports_renaming(acts: [Act], service: Service) -> Bool {
-  any act in acts { act is :rename(renaming) and renaming.given_up == service }
-}
-
 // The offer stays as it was, except that it answers a rival to a name that's in use, if no
 // announcement is doing so already.
 spec fn keeps_name(before: Offer, after: Offer, acts: [Act], is_rivaled: Bool, now: Time) -> Bool {
@@ -56,13 +80,6 @@ spec fn keeps_name(before: Offer, after: Offer, acts: [Act], is_rivaled: Bool, n
   } else {
     after == before
   }
-}
-
-// The announcements of a service among these acts, plus the one that its offer could still send
-// now.
-spec fn most_defenses(service: Service, acts: [Act], offers: [Offer], now: Time) -> Int {
-  acts.count(act => act is :send(:announcement(sent)) and sent == service)
-    + offers.count(offer => offer.service == service and offer.would_defend(now))
 }
 
 // What an offer does about its rivals. A loser moves on to a new name, and takes back the old one
@@ -98,21 +115,42 @@ spec fn all_respond(
     and every slot, offer in before { responds(offer, after[slot], acts, sender, packet, now) }
 }
 
-// The offer keeps its claim, and counts only the probes and announcements that are sent. From its
-// first announcement, that claim is the one for which it owes a goodbye.
-spec fn counts_what_is_sent(before: Offer, after: Offer, acts: [Act], now: Time) -> Bool {
-  after.service == before.service
-    and after.starts == before.starts
-    and before.sent <= after.sent <= before.sent + 1
-    and (after.sent == before.sent or before.sent >= 3 or probes_for(acts, before.service))
-    and if after.sent > before.sent and after.is_in_use() {
-      after.announced == now
-        and after.goodbye_owed == before.service
-        and announces(acts, before.service)
-    } else {
-      after.announced == before.announced and after.goodbye_owed == before.goodbye_owed
+// The announcements of a service among these acts, plus the one that its offer could still send
+// now.
+spec fn most_defenses(service: Service, acts: [Act], offers: [Offer], now: Time) -> Int {
+  acts.count(act => act is :send(:announcement(sent)) and sent == service)
+    + offers.count(offer => offer.service == service and offer.would_defend(now))
+}
+
+// Nothing is sent but announcements and goodbyes, and those only for names that are in use.
+spec fn Device.only_speaks_of_its_names(self, acts: [Act]) -> Bool {
+  every act in acts {
+    match act {
+      :send(:announcement(service)) | :send(:goodbye(service)) => @uses_name(service)
+      :send(_) => false
+      :take_name(_) | :rename(_) | :withhold(_, _) => true
+    }
+  }
+}
+
+// What holds for each step of hearing a packet. It adds to the earlier acts, sends nothing but what
+// concerns its names in use, and defends a name only if it could still do so before.
+spec fn Device.speaks_sparingly(
+  self,
+  before: Device,
+  acts: [Act],
+  earlier: [Act],
+  now: Time,
+) -> Bool {
+  earlier.is_prefix_of(acts)
+    and (not @is_on or before.only_speaks_of_its_names(acts[earlier.size..]))
+    and every service: Service {
+      most_defenses(service, acts, @offers, now)
+        <= most_defenses(service, earlier, before.offers, now)
     }
 }
+
+// ## Names: two rivals that hear each other
 
 // The packet claims just this name, in any of the three ways that a device can.
 spec fn is_claim_to(packet: Packet, service: Service) -> Bool {
@@ -158,6 +196,19 @@ pub proof fn a_restart_never_makes_both_lose(a: Side, b: Side) {
   claim not (a.yields_to(b) and b.yields_to(a))
 }
 
+// ## Answers
+
+// A record that the device could give an asker now: a name that it uses, with its full lifetime, or
+// a relay's copy, with just the lifetime that's left, if that's at least half.
+spec fn Device.can_give(self, record: Record, now: Time) -> Bool {
+  (@uses_name(record.service) and record.left == record.service.lifetime)
+    or (@overheard.has_copy(record, now) and stands_in_for(record, record.service))
+}
+
+spec fn replies_with(acts: [Act], record: Record) -> Bool {
+  any act in acts { act is :send(:reply(records)) and records.has(record) }
+}
+
 spec fn has_stand_in(packet: Packet, service: Service) -> Bool {
   match packet {
     :announcement(announced) => stands_in_for(Record.fresh(announced), service)
@@ -176,16 +227,7 @@ spec fn Device.only_leaves_to_relay(self, before: Device) -> Bool {
   }
 }
 
-// A record that the device could give an asker now: a name that it uses, with its full lifetime, or
-// a relay's copy, with just the lifetime that's left, if that's at least half.
-spec fn Device.can_give(self, record: Record, now: Time) -> Bool {
-  (@uses_name(record.service) and record.left == record.service.lifetime)
-    or (@overheard.has_copy(record, now) and stands_in_for(record, record.service))
-}
-
-spec fn replies_with(acts: [Act], record: Record) -> Bool {
-  any act in acts { act is :send(:reply(records)) and records.has(record) }
-}
+// ## Pickers and copies
 
 spec fn asks_for(acts: [Act], kind: Str) -> Bool {
   any act in acts { act is :send(:query(query)) and query.kind == kind }
@@ -195,56 +237,6 @@ spec fn Device.puts_off_no_query(self, before: Device) -> Bool {
   @pickers.size == before.pickers.size and every at, picker in @pickers {
     picker.kind == before.pickers[at].kind and picker.deadline() <= before.pickers[at].deadline()
   }
-}
-
-// No record that's sent says more than the device knows, and no name is used before its probing
-// ends.
-spec fn Device.may_send(self, packet: Packet, now: Time) -> Bool {
-  match packet {
-    :announcement(service) => @uses_name(service)
-    :reply(records) => every record in records { @can_give(record, now) }
-    :query(query) => any picker in @pickers {
-      every _, record in query.known { picker.cache.has_copy(record, now) }
-    }
-    :probe(_) => true
-    :goodbye(_) => false
-  }
-}
-
-spec fn Device.uses_name(self, service: Service) -> Bool {
-  @is_on and any offer in @offers { offer.is_in_use() and offer.service == service }
-}
-
-spec fn Device.may_do(self, acts: [Act], now: Time) -> Bool {
-  every act in acts { act is not :send(packet) or @may_send(packet, now) }
-}
-
-// Nothing is sent but announcements and goodbyes, and those only for names that are in use.
-spec fn Device.only_speaks_of_its_names(self, acts: [Act]) -> Bool {
-  every act in acts {
-    match act {
-      :send(:announcement(service)) | :send(:goodbye(service)) => @uses_name(service)
-      :send(_) => false
-      :take_name(_) | :rename(_) | :withhold(_, _) => true
-    }
-  }
-}
-
-// What holds for each step of hearing a packet. It adds to the earlier acts, sends nothing but what
-// concerns its names in use, and defends a name only if it could still do so before.
-spec fn Device.speaks_sparingly(
-  self,
-  before: Device,
-  acts: [Act],
-  earlier: [Act],
-  now: Time,
-) -> Bool {
-  earlier.is_prefix_of(acts)
-    and (not @is_on or before.only_speaks_of_its_names(acts[earlier.size..]))
-    and every service: Service {
-      most_defenses(service, acts, @offers, now)
-        <= most_defenses(service, earlier, before.offers, now)
-    }
 }
 
 spec fn records_in(packet: Packet) -> [Record] {
@@ -263,4 +255,24 @@ spec fn Device.is_renewed_only_by(self, before: Device, records: [Record], now: 
     and every at, picker in @pickers {
       picker.cache.is_renewed_only_by(before.pickers[at].cache, records, now)
     }
+}
+
+// ## All that a device may send when it's woken
+
+// No record that's sent says more than the device knows, and no name is used before its probing
+// ends.
+spec fn Device.may_send(self, packet: Packet, now: Time) -> Bool {
+  match packet {
+    :announcement(service) => @uses_name(service)
+    :reply(records) => every record in records { @can_give(record, now) }
+    :query(query) => any picker in @pickers {
+      every _, record in query.known { picker.cache.has_copy(record, now) }
+    }
+    :probe(_) => true
+    :goodbye(_) => false
+  }
+}
+
+spec fn Device.may_do(self, acts: [Act], now: Time) -> Bool {
+  every act in acts { act is not :send(packet) or @may_send(packet, now) }
 }
