@@ -19,13 +19,6 @@ pub fn has_enough_left(record: Record) -> Bool {
   left >= record.service.lifetime - left
 }
 
-// Whether this record is a reason to withhold the answer, in a query or in another reply.
-fn covers(record: Record, service: Service, answers_all: Bool) -> Bool {
-  claim result == (not answers_all and stands_in_for(record, service))
-
-  not answers_all and record.service == service and has_enough_left(record)
-}
-
 // The answer that one query waits for. If it's firm, and for the device's own service, no relay's
 // reply can stand in for it, since the asker may be unable to hear the relay.
 pub data Debt { asker: Address, service: Service, is_firm: Bool }
@@ -54,6 +47,13 @@ pub fn Responder.new(answers_all: Bool = false) -> Responder { Responder { answe
 
 pub fn Responder.next_due(self) -> Time? {
   if @owed.is_empty() { none } else { @due }
+}
+
+// Whether this record, in a query or in another reply, is a reason to withhold its service.
+fn Responder.heeds(self, record: Record) -> Bool {
+  claim result == (not @answers_all and stands_in_for(record, record.service))
+
+  not @answers_all and has_enough_left(record)
 }
 
 // Takes on the answers that the asker lacks, and returns those that it withheld. They're sent at
@@ -92,7 +92,9 @@ pub fn Responder.hear_query(
 
   var withheld = List<ServiceId>()
   for service in answers {
-    if query.known.get(service.id) is some(record) and covers(record, service, @answers_all) {
+    if query.known.get(service.id) is some(record)
+        and record.service == service
+        and @heeds(record) {
       withheld.push(service.id)
     } else {
       is_firm = earlier.any(debt => debt.service == service and not debt.is_firm)
@@ -110,8 +112,9 @@ pub fn Responder.overhear(edit self, record: Record) -> Int {
   claim @owed == (old @owed).filter(debt => @answers_all or not stands_in_for(record, debt.service))
   claim result == (old @owed).size - @owed.size
 
+  if not @heeds(record) { return 0 }
   size_before = @owed.size
-  @owed.retain(debt => not covers(record, debt.service, @answers_all))
+  @owed.retain(debt => debt.service != record.service)
   size_before - @owed.size
 }
 
@@ -128,14 +131,15 @@ pub fn Responder.leave_to_relay(edit self, record: Record) -> Int {
   claim (old @left_to_relay).is_prefix_of(@left_to_relay)
   claim result == (old @owed).size - @owed.size
 
+  if not @heeds(record) { return 0 }
   size_before = @owed.size
-  @left_to_relay.append(@owed.filter(debt => can_leave_to_relay(debt, record, @answers_all)))
-  @owed.retain(debt => not can_leave_to_relay(debt, record, @answers_all))
+  @left_to_relay.append(@owed.filter(debt => can_leave_to_relay(debt, record)))
+  @owed.retain(debt => not can_leave_to_relay(debt, record))
   size_before - @owed.size
 }
 
-fn can_leave_to_relay(debt: Debt, record: Record, answers_all: Bool) -> Bool {
-  not debt.is_firm and covers(record, debt.service, answers_all)
+fn can_leave_to_relay(debt: Debt, record: Record) -> Bool {
+  not debt.is_firm and debt.service == record.service
 }
 
 // Gives all that's owed in one reply. `answers` is what the device can say now, so a name that it
