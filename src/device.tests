@@ -1,5 +1,5 @@
 import random
-import ./samples { cast }
+import ./samples { asking_for, cast }
 
 const television = Setup { services: [ServiceSetup { kind: "cast", name: "TV", lifetime: 100s }] }
 
@@ -25,14 +25,10 @@ fn established(setup: Setup, answers_all: Bool = false) -> Device {
   device
 }
 
-fn query(kind: Str, known: [Record] = []) -> Packet {
-  :query(Query { kind, known: Map.of(known, record => (record.service.id, record)) })
-}
-
 test "a device answers only for its own kind, and only once its probing is over" {
   var device = plugged_in(television)
   service = device.offers[0].service
-  expect device.hear(0, query("cast"), 10s).is_empty()
+  expect device.hear(0, :query(asking_for("cast")), 10s).is_empty()
   expect device.run(10s, 15s) == [
     :send(:probe(service)),
     :send(:probe(service)),
@@ -42,8 +38,9 @@ test "a device answers only for its own kind, and only once its probing is over"
     :send(:announcement(service)),
   ]
 
-  expect device.hear(0, query("audio"), 15s).is_empty() and device.next_due(15s) is none
-  expect device.hear(0, query("cast"), 20s).is_empty()
+  expect device.hear(0, :query(asking_for("audio")), 15s).is_empty()
+    and device.next_due(15s) is none
+  expect device.hear(0, :query(asking_for("cast")), 20s).is_empty()
   expect device.run(20s, 20121ms) == [:send(:reply([Record.fresh(service)]))]
 }
 
@@ -51,10 +48,11 @@ test "each withheld answer is reported with its reason" {
   var device = established(television)
   record = Record.fresh(device.offers[0].service)
   id = record.service.id
-  expect device.hear(0, query("cast", [record]), 20s) == [:withhold(:asker_knows, [id])]
+  expect device.hear(0, :query(asking_for("cast", [record])), 20s)
+    == [:withhold(:asker_knows, [id])]
   expect device.next_due(20s) is none
 
-  for _ in 0..3 { _ = device.hear(0, query("cast"), 30s) }
+  for _ in 0..3 { _ = device.hear(0, :query(asking_for("cast")), 30s) }
   expect device.run(30s, 31s) == [:send(:reply([record])), :withhold(:other_reply, [id, id])]
 }
 
@@ -77,7 +75,7 @@ test "one announcement answers every rival that's heard by the time that it arri
 test "a loser says goodbye, drops the answer that it owed, and keeps its new name when unplugged" {
   var device = established(television)
   given_up = device.offers[0].service
-  _ = device.hear(0, query("cast"), 20s)
+  _ = device.hear(0, :query(asking_for("cast")), 20s)
   expect device.hear(0, :announcement(cast(0)), 20s)
     == [:rename(Renaming { given_up, new_name: "TV (2)", winner: 0 }), :send(:goodbye(given_up))]
   expect device.run(20s, 20700ms).all(act => act is :send(:probe(_)))
@@ -99,7 +97,7 @@ test "a device gives up no name until 10 ms after it lost power" {
 test "an answer for a name that has been lost isn't counted as saved" {
   var device = established(television)
   given_up = device.offers[0].service
-  _ = device.hear(0, query("cast"), 20s)
+  _ = device.hear(0, :query(asking_for("cast")), 20s)
   _ = device.hear(0, :announcement(cast(0)), 20s)
   expect device.hear(1, :announcement(given_up), 20s).is_empty()
 }
@@ -127,12 +125,12 @@ test "a rescan empties every picker, and leaves the names, the debts and a relay
   radio = Service { ..cast(0, "Radio"), kind: "audio" }
   _ = device.hear(0, :reply([Record.fresh(radio)]), 15s)
   _ = device.hear(1, :announcement(own), 15s)
-  for kind in ["cast", "audio"] { _ = device.hear(2, query(kind), 15s) }
+  for kind in ["cast", "audio"] { _ = device.hear(2, :query(asking_for(kind)), 15s) }
   expect device.pickers.all(picker => picker.contents(15s).size == 1)
 
   device.rescan(15s)
   expect device.pickers.all(picker => picker.contents(15s).is_empty())
-  expect device.wake(15s) == [:send(query("cast")), :send(query("audio"))]
+  expect device.wake(15s) == [:send(:query(asking_for("cast"))), :send(:query(asking_for("audio")))]
   [:send(:reply(records))] = device.run(15s, 16s) else panic("it still owes a reply")
   expect records.map(record => record.service) == [own, radio]
 }
@@ -140,18 +138,18 @@ test "a rescan empties every picker, and leaves the names, the debts and a relay
 test "a relay answers with the lifetime that's left, while that's enough" {
   var relay = plugged_in(Setup { is_relay: true })
   _ = relay.hear(0, :announcement(cast(0)), 10005ms)
-  _ = relay.hear(2, query("cast"), 30s)
+  _ = relay.hear(2, :query(asking_for("cast")), 30s)
   due = relay.next_due(30s) else panic("it owes an answer")
   expect due < 30015ms
   expect relay.wake(due) == [:send(:reply([Record { service: cast(0), left: 110s - due }]))]
 
-  expect relay.hear(2, query("cast"), 60s).is_empty() and relay.next_due(60s) is none
+  expect relay.hear(2, :query(asking_for("cast")), 60s).is_empty() and relay.next_due(60s) is none
 }
 
 test "a relay doesn't answer for a service that has said goodbye" {
   var relay = plugged_in(Setup { is_relay: true })
   _ = relay.hear(0, :announcement(cast(0)), 10s)
-  _ = relay.hear(2, query("cast"), 11s)
+  _ = relay.hear(2, :query(asking_for("cast")), 11s)
   _ = relay.hear(0, :goodbye(cast(0)), 11s)
   expect relay.run(11s, 12s).is_empty()
 }
@@ -159,7 +157,7 @@ test "a relay doesn't answer for a service that has said goodbye" {
 test "a relay's answer lapses, and isn't withheld, if its copy grew too old while it waited" {
   var relay = plugged_in(Setup { is_relay: true })
   _ = relay.hear(0, :announcement(cast(0)), 10005ms)
-  _ = relay.hear(2, query("cast"), 59995ms)
+  _ = relay.hear(2, :query(asking_for("cast")), 59995ms)
   expect relay.next_due(59995ms) is not none
 
   var sooner = copy relay
@@ -171,7 +169,7 @@ test "a relay's answer lapses, and isn't withheld, if its copy grew too old whil
 test "a relay's reply saves an answer only if it has enough lifetime left" {
   var device = established(television)
   service = device.offers[0].service
-  _ = device.hear(0, query("cast"), 20s)
+  _ = device.hear(0, :query(asking_for("cast")), 20s)
   expect device.hear(2, :reply([Record { service, left: 49s }]), 20010ms).is_empty()
   expect device.hear(2, :reply([Record { service, left: 51s }]), 20010ms)
     == [:withhold(:other_reply, [service.id])]
@@ -185,13 +183,13 @@ test "a relayed claim makes a device speak up, but not yield" {
   expect device.services_in_use() == [service]
 }
 
-test "so do the rivals that a query lists, with one announcement, however old the copies are" {
+test "rivals in a query draw one announcement and take no name, however old the copies are" {
   var device = established(television)
   service = device.offers[0].service
   left = each(1ms, 100s)
   rivals = [cast(0), cast(2, since: 19s)].map(rival => Record { service: rival, left })
-  expect device.hear(0, query("cast", rivals), 20s) == [:send(:announcement(service))]
-  expect device.hear(3, query("cast", rivals), 20005ms).is_empty()
+  expect device.hear(0, :query(asking_for("cast", rivals)), 20s) == [:send(:announcement(service))]
+  expect device.hear(3, :query(asking_for("cast", rivals)), 20005ms).is_empty()
   expect device.services_in_use() == [service]
 
   // The queries are still answered.
@@ -200,7 +198,7 @@ test "so do the rivals that a query lists, with one announcement, however old th
 
 test "a listed rival draws nothing from a device that's still probing" {
   var device = plugged_in(television)
-  expect device.hear(2, query("cast", [Record.fresh(cast(0))]), 10s).is_empty()
+  expect device.hear(2, :query(asking_for("cast", [Record.fresh(cast(0))])), 10s).is_empty()
   expect device.offers[0].service.name.text == "TV"
 }
 
@@ -208,7 +206,7 @@ test "a listed rival draws nothing from a device that's still probing" {
 test "one reply from a relay doesn't stand in for two queries from one device" {
   var device = established(television)
   record = Record.fresh(device.offers[0].service)
-  for _ in 0..2 { _ = device.hear(0, query("cast"), 20s) }
+  for _ in 0..2 { _ = device.hear(0, :query(asking_for("cast")), 20s) }
   expect device.hear(2, :reply([record]), 20010ms) == [:withhold(:other_reply, [record.service.id])]
   expect device.run(20010ms, 21s) == [:send(:reply([record]))]
 }
@@ -216,7 +214,7 @@ test "one reply from a relay doesn't stand in for two queries from one device" {
 // The asker asks, a relay answers at once, and this says whether the device replies all the same.
 fn Device.replies_despite_relay(edit self, now: Time, asker: Address = 0) -> Bool {
   record = Record.fresh(@offers[0].service)
-  _ = @hear(asker, query("cast"), now)
+  _ = @hear(asker, :query(asking_for("cast")), now)
   _ = @hear(2, :reply([record]), now)
   @run(now, now + 121ms).has(:send(:reply([record])))
 }
@@ -236,7 +234,7 @@ test "the asker's next query of that kind wipes the slate, even if it needs noth
   expect not device.replies_despite_relay(20s)
 
   offer = device.offers[each(0, 1)]
-  _ = device.hear(0, query(offer.service.kind, [Record.fresh(offer.service)]), 21s)
+  _ = device.hear(0, :query(asking_for(offer.service.kind, [Record.fresh(offer.service)])), 21s)
   expect device.replies_despite_relay(22s) == (offer.service.kind == "audio")
 }
 
@@ -259,7 +257,7 @@ test "a device's own announcement or reply stands in for a firm answer" {
   var device = established(television)
   service = device.offers[0].service
   expect not device.replies_despite_relay(20s)
-  _ = device.hear(0, query("cast"), 21s)
+  _ = device.hear(0, :query(asking_for("cast")), 21s)
   packet = each(Packet.announcement(service), :reply([Record.fresh(service)]))
   expect device.hear(1, packet, 21s) == [:withhold(:other_reply, [service.id])]
   expect not device.replies_despite_relay(22s)
@@ -269,7 +267,7 @@ test "a relay leaves another device's service to other relays every time" {
   var relay = plugged_in(Setup { is_relay: true })
   _ = relay.hear(0, :announcement(cast(0)), 10s)
   for now in [11s, 12s, 13s] {
-    for _ in 0..2 { _ = relay.hear(3, query("cast"), now) }
+    for _ in 0..2 { _ = relay.hear(3, :query(asking_for("cast")), now) }
     _ = relay.hear(2, :reply([Record.fresh(cast(0))]), now)
     expect relay.next_due(now) is none
   }
@@ -283,7 +281,7 @@ test "a device that answers all heeds no copy and no packet, even after a loss o
 
   record = Record.fresh(device.offers[0].service)
   for asker in [0, 3] {
-    expect device.hear(asker, query("cast", [record]), 20s).is_empty()
+    expect device.hear(asker, :query(asking_for("cast", [record])), 20s).is_empty()
   }
 
   expect device.hear(2, :reply([record]), 20s).is_empty()
@@ -298,7 +296,7 @@ test "a device that answers all heeds no copy and no packet, even after a loss o
 test "a relay that answers all sends its copy only if that has enough left when the reply is due" {
   var relay = plugged_in(Setup { is_relay: true }, answers_all: true)
   _ = relay.hear(0, :announcement(cast(0)), 10005ms)
-  _ = relay.hear(2, query("cast", [Record.fresh(cast(0))]), 59995ms)
+  _ = relay.hear(2, :query(asking_for("cast", [Record.fresh(cast(0))])), 59995ms)
 
   var renewed = copy relay
   expect renewed.hear(0, :announcement(cast(0)), 59996ms).is_empty()

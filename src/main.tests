@@ -2,6 +2,7 @@
 import server/scenarios { CommandResult, run_command }
 import ./homes
 import ./reader { expected_last_list, expected_study, number_after }
+import ./samples { FewDevices, tv_and_phone }
 
 const lounge = """
   device tv on lounge
@@ -124,8 +125,6 @@ test "each picker and each record is shown with its own service, device and life
     )
   })
 }
-
-const tv_and_phone = "device tv on n\noffers cast TV for 20s\ndevice phone on n\nbrowses cast"
 
 test "the summary leaves out a service that expires just as the run ends" with scenarios {
   with_tool(() => {
@@ -254,8 +253,6 @@ test "a relay's answer for an unplugged device counts as sent, and none as saved
   expect_report(input, "relay-answers-alone.txt")
 }
 
-type FewDevices = Int where 1 <= it <= 4
-
 // The pickers hear every announcement, so the relays never have anything to say.
 test "any number of idle relays leave the whole report as it was" (
   seed: Int,
@@ -284,7 +281,7 @@ test "the withheld answers in --packets add up to the totals" (seed: Int) with s
 }
 
 test "a relay's own services count as anyone's do" with scenarios {
-  input = "{tv_and_phone}\ndevice hub on n\nrelays\noffers cast Hub for 20s\nend 2s"
+  input = "{tv_and_phone}\ndevice hub on lounge\nrelays\noffers cast Hub for 20s\nend 2s"
   with_tool(() => {
     report = run_command("- --packets", input: input).stdout
     expect report.contains("tv     withholds 1 answer:")

@@ -1,12 +1,8 @@
-import ./samples { cast }
-
-fn listing(records: [Record]) -> Query {
-  Query { kind: "cast", known: Map.of(records, record => (record.service.id, record)) }
-}
+import ./samples { asking_for, cast }
 
 fn withheld_for(record: Record) -> Int {
   var responder = Responder()
-  responder.hear_query(9, listing([record]), [cast(0)], 1s).size
+  responder.hear_query(9, asking_for("cast", [record]), [cast(0)], 1s).size
 }
 
 test "the asker's copy needs half of its lifetime left on arrival" {
@@ -22,7 +18,7 @@ test "a copy of a rival's claim, or of an earlier one, is no reason to withhold"
 
 test "another reply needs half of its lifetime left too" {
   var responder = Responder()
-  expect responder.hear_query(9, listing([]), [cast(0)], 1s).is_empty()
+  expect responder.hear_query(9, asking_for("cast"), [cast(0)], 1s).is_empty()
   expect responder.overhear(Record { service: cast(0), left: 50s }) == 0
   expect responder.overhear(Record.fresh(cast(1))) == 0
   expect responder.next_due() == 1s
@@ -33,7 +29,10 @@ test "another reply needs half of its lifetime left too" {
 
 test "one reply serves every asker, at the first one's time" {
   var responder = Responder()
-  for due in [2s, 3s, 1s] { _ = responder.hear_query(9, listing([]), [cast(0)], due) }
+  for due in [2s, 3s, 1s] {
+    _ = responder.hear_query(9, asking_for("cast"), [cast(0)], due)
+  }
+
   expect responder.next_due() == 2s
   expect responder.reply([Record.fresh(cast(0)), Record.fresh(cast(1))])
     == Reply { records: [Record.fresh(cast(0))], shared: [cast(0).id, cast(0).id] }
@@ -42,6 +41,9 @@ test "one reply serves every asker, at the first one's time" {
 
 test "a name that's lost before the reply is neither sent nor counted as saved" {
   var responder = Responder()
-  for due in [1s, 2s] { _ = responder.hear_query(9, listing([]), [cast(0)], due) }
+  for due in [1s, 2s] {
+    _ = responder.hear_query(9, asking_for("cast"), [cast(0)], due)
+  }
+
   expect responder.reply([]) == Reply { records: [], shared: [] }
 }

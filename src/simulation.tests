@@ -1,5 +1,6 @@
 import ./homes
 import ./parser { parse }
+import ./samples { FewDevices, phone, tv }
 
 // What a run came to, with each picker's contents as "name@address".
 type Outcome {
@@ -27,9 +28,6 @@ fn outcome_of(lines: [Str], seed: Int) -> Outcome {
   outcome
 }
 
-const tv = "device tv on lounge\noffers cast TV for 20s"
-const phone = "device phone on lounge\nbrowses cast"
-
 test "a healthy service appears within about a second, and never drops out" (seed: Int) {
   lifetime = each("5s", "20s", "1h")
   outcome =
@@ -40,7 +38,7 @@ test "a healthy service appears within about a second, and never drops out" (see
 // These lifetimes fall in every way across the minute between regular queries.
 type LifetimeSeconds = Int where 5 <= it <= 300
 
-test "nor does it drop out once the queries have slowed, with or without a relay" (
+test "a healthy service doesn't drop out once the queries have slowed, with or without a relay" (
   seed: Int,
   lifetime: LifetimeSeconds,
   has_relay: Bool,
@@ -136,8 +134,6 @@ test "a relay doesn't keep an unplugged service alive" (seed: Int) {
   outcome = outcome_of([tv, relays, late_phone, "at 5s unplug tv", "end 1m"], seed)
   expect outcome.pickers is [(_, ["TV@0"]), (removed, [])] and 21750ms <= removed < 22s
 }
-
-type FewDevices = Int where 1 <= it <= 4
 
 // The second query is a second after the first, and each may wait for 120 ms.
 test "pickers that hear no relay fill by their second query, and stay full" (

@@ -2,6 +2,7 @@
 # Runs the built program on far more devices than a home has: 100 televisions on two lossy networks,
 # all with one name, which are joined after 30 seconds.
 set -eu
+. "$(dirname "$0")/helpers.sh"
 
 {
   for i in $(seq 100); do
@@ -21,10 +22,6 @@ set -eu
 } > crowd
 "$PROGRAM" crowd > report
 sed -n '/^Pickers at/,$p' report > summary
-
-expect_equal() {
-  [ "$2" = "$3" ] || { echo "$1: expected $2, but got $3"; exit 1; }
-}
 
 expect_equal "full pickers" 4 "$(grep -c 'picker shows 99 services' summary)"
 expect_equal "different names" 99 "$(grep '^    "' summary | cut -d '"' -f 2 | sort -u | wc -l)"

@@ -1,6 +1,7 @@
 #!/bin/sh
 # Presses "Search again" every 50 ms for 1000 seconds, after one of 20 televisions is unplugged.
 set -eu
+. "$(dirname "$0")/helpers.sh"
 
 {
   for i in $(seq 20); do
@@ -15,10 +16,6 @@ set -eu
 } > home
 "$PROGRAM" home --packets > report
 "$PROGRAM" home --runs 3 > study
-
-expect_equal() {
-  [ "$2" = "$3" ] || { echo "$1: expected $2, but got $3"; exit 1; }
-}
 
 # Four queries come before the first rescan, and then one each second from 10s to 1010s.
 expect_equal "queries" 1005 "$(grep -c 'asks for cast' report)"
