@@ -4,37 +4,37 @@ import ./homes
 import ./reader { expected_last_list, expected_study, number_after }
 import ./samples { FewDevices, tv_and_phone }
 
-const lounge = """
-  device tv on lounge
-    offers cast "Living Room" for 20s
-  device new-tv on loft unplugged
-    offers cast "living room" for 20s
-  device phone on lounge
-    browses cast
-  lose 100% from tv to phone between 0s and 900ms
-  at 2s join lounge loft
-  at 4s plug new-tv
-  at 8s unplug tv
-  at 30s shutdown new-tv
-  end 40s
-  """
+// NAME.scenario is a home, and NAME.txt beside it is what the command prints for that.
+const golden_files = embed "golden/"
 
-const lounge_report: [u8] = embed "golden/lounge.txt"
+fn golden(file_name: Str) -> Text {
+  (_, contents) =
+    golden_files.first_where(file => file.0 == file_name) else panic("it's in golden/")
+  contents.utf8_lossy()
+}
 
 fn with_tool(scene: fn()) {
-  scenarios.run(main, autostart: false, files: [("lounge", lounge)], scene)
+  scenarios.run(main, autostart: false, files: [("newcomer", golden("newcomer.scenario"))], scene)
+}
+
+fn expect_golden(name: Str, options: Str = "") {
+  with_tool(() => {
+    expect run_command("- {options}", input: golden("{name}.scenario"))
+      == CommandResult { stdout: golden("{name}.txt") }
+  })
 }
 
 test "the report shows pickers over time, renamings and the answers saved" with scenarios {
+  expected = CommandResult { stdout: golden("newcomer.txt") }
   with_tool(() => {
-    expect run_command("lounge") == CommandResult { stdout: lounge_report.utf8_lossy() }
-    expect run_command("-", input: lounge) == CommandResult { stdout: lounge_report.utf8_lossy() }
+    expect run_command("newcomer") == expected
+    expect run_command("-", input: golden("newcomer.scenario")) == expected
   })
 }
 
 test "--packets adds the packets, who missed them, and the withheld answers" with scenarios {
   with_tool(() => {
-    report = run_command("lounge --packets").stdout
+    report = run_command("newcomer --packets").stdout
     expect report.contains(`tv      probes for cast "Living Room"`)
     expect report.contains("missed by phone")
     expect report.contains(`knows cast "Living Room" on tv, `)
@@ -147,9 +147,9 @@ test "a service that was renewed and then shut down isn't said to have expired" 
 
 test "a seed repeats its run, and another seed gives another" with scenarios {
   with_tool(() => {
-    report = run_command("lounge --packets --seed 7").stdout
-    expect run_command("lounge --packets --seed 7").stdout == report
-    expect run_command("lounge --packets --seed 8").stdout != report
+    report = run_command("newcomer --packets --seed 7").stdout
+    expect run_command("newcomer --packets --seed 7").stdout == report
+    expect run_command("newcomer --packets --seed 8").stdout != report
   })
 }
 
@@ -161,96 +161,29 @@ test "a mistake in the scenario exits with 1, and one in the command with 2" wit
       == "livingroom: the scenario: there's no end line, such as: end 5m\n"
     expect run_command("x")
       == CommandResult { exit_code: 2, stderr: "livingroom: \"x\": no such file or folder\n" }
-    expect run_command("lounge --seed x").exit_code == 2
-  })
-}
-
-const reports = embed "golden/"
-
-fn golden(file_name: Str) -> Text {
-  (_, report) = reports.first_where(file => file.0 == file_name) else panic("it's in golden/")
-  report.utf8_lossy()
-}
-
-fn expect_report(input: Str, file_name: Str, command: Str = "-") {
-  with_tool(() => {
-    expect run_command(command, input: input) == CommandResult { stdout: golden(file_name) }
+    expect run_command("newcomer --seed x").exit_code == 2
   })
 }
 
 test "a picker's next query settles a clash between two services that it lists" with scenarios {
-  input = """
-    device tv on home
-      offers cast "TV" for 75m
-    device new-tv on home unplugged
-      offers cast "TV" for 75m
-    device phone on home
-      browses cast
-    at 130s plug new-tv
-    lose 100% from new-tv to tv between 130s and 133s
-    end 5m
-    """
-  expect_report(input, "listed-rivals.txt")
+  expect_golden("listed-rivals")
 }
 
 test "a listed rival that has gone draws announcements, but takes no name" with scenarios {
-  input = """
-    device tv on home
-      offers cast "TV" for 75m
-    device new-tv on home unplugged
-      offers cast "TV" for 75m
-    device phone on home
-      browses cast
-    at 20s unplug tv
-    at 40s plug new-tv
-    end 5m
-    """
-  expect_report(input, "listed-rival-gone.txt")
+  expect_golden("listed-rival-gone")
 }
 
 test "a relay that sends nothing adds nothing to the answers saved" with scenarios {
-  input = """
-    device tv on home
-      offers cast "TV" for 75m
-    device hub on home
-      relays
-    device phone on home
-      browses cast
-    end 5m
-    """
-  expect_report(input, "idle-relay.txt")
+  expect_golden("idle-relay")
 }
 
 test "what a relay spares the devices is counted, but not what it holds back itself"
     with scenarios {
-  input = """
-    device tv on home
-      offers cast "TV" for 75m
-    device speaker on home
-      offers cast "Speaker" for 75m
-    device hub on home
-      relays
-    device phone on home unplugged
-      browses cast
-    at 10s plug phone
-    end 1m
-    """
-  expect_report(input, "relay-answers-two.txt")
+  expect_golden("relay-answers-two")
 }
 
 test "a relay's answer for an unplugged device counts as sent, and none as saved" with scenarios {
-  input = """
-    device tv on home
-      offers cast "TV" for 75m
-    device hub on home
-      relays
-    device phone on home unplugged
-      browses cast
-    at 5s unplug tv
-    at 10s plug phone
-    end 1m
-    """
-  expect_report(input, "relay-answers-alone.txt")
+  expect_golden("relay-answers-alone")
 }
 
 // The pickers hear every announcement, so the relays never have anything to say.
@@ -291,147 +224,35 @@ test "a relay's own services count as anyone's do" with scenarios {
 }
 
 test "a picker that never hears the relay fills on its second query" with scenarios {
-  input = """
-    device tv on home
-      offers cast "TV" for 75m
-    device hub on home
-      relays
-    device phone on home unplugged
-      browses cast
-    at 10s plug phone
-    lose 100% from hub to phone
-    end 5m
-    """
-  expect_report(input, "unheard-relay.txt")
+  expect_golden("unheard-relay")
 }
 
 test "another asker's query doesn't use up that second chance" with scenarios {
-  input = """
-    device tv on home
-      offers cast "TV" for 75m
-    device hub on home
-      relays
-    device phone on home unplugged
-      browses cast
-    device tablet on home unplugged
-      browses cast
-    at 10s plug phone
-    at 10.5s plug tablet
-    lose 100% from hub to phone
-    end 20s
-    """
-  expect_report(input, "unheard-relay-two-askers.txt")
+  expect_golden("unheard-relay-two-askers")
 }
 
 test "with --answer-all, the only saving is a reply that serves two askers" with scenarios {
-  input = """
-    device tv on home
-      offers cast "TV" for 2m
-    device hub on home
-      relays
-    device phone on home unplugged
-      browses cast
-    device tablet on home unplugged
-      browses cast
-    at 3s plug phone
-    at 3s plug tablet
-    end 5s
-    """
-  expect_report(input, "answer-all.txt", "- --answer-all --packets")
+  expect_golden("answer-all", "--answer-all --packets")
 }
 
 test "a study of one run has that run's figures" with scenarios {
-  input = """
-    device tv on lounge
-      offers cast "Living Room" for 2m
-    device new-tv on lounge unplugged
-      offers cast "Living Room" for 2m
-    device phone on lounge
-      browses cast
-    lose 10%
-    at 10s plug new-tv
-    at 30s unplug tv
-    end 3m
-    """
-  expect_report(input, "study-one-run.txt", "- --runs 1")
+  expect_golden("study-one-run", "--runs 1")
 }
 
 test "a study gives each row's median, p95 and max, and the seed of the max" with scenarios {
-  input = """
-    device lounge-tv on downstairs
-      offers cast "TV" for 2m
-    device soundbar on downstairs
-      offers cast "Soundbar" for 2m
-    device phone on downstairs
-      browses cast
-    device loft-tv on upstairs
-      offers cast "tv" for 2m
-    device tablet on upstairs
-      browses cast
-    lose 10%
-    at 20s join downstairs upstairs
-    at 1m unplug soundbar
-    end 5m
-    """
-  expect_report(input, "study-join.txt", "- --runs 30 --seed 41")
+  expect_golden("study-join", "--runs 30 --seed 41")
 }
 
 test "a study shows a fill that never ends, and a drop-out" with scenarios {
-  input = """
-    device tv on home
-      offers cast "TV" for 20s
-    device phone on home unplugged
-      browses cast
-    lose 100% to phone between 0s and 8s
-    lose 100% to phone between 15s and 40s
-    at 5s plug phone
-    at 7s unplug phone
-    at 10s plug phone
-    end 1m
-    """
-  expect_report(input, "study-never.txt", "- --runs 4")
+  expect_golden("study-never", "--runs 4")
 }
 
 test "a study has a table for each picker, even one that never has power" with scenarios {
-  input = """
-    device tv on den
-      offers cast "TV" for 2m
-      browses cast
-      browses audio
-    device speaker on loft
-      offers audio "Loft" for 2m
-    device phone on loft unplugged
-      browses cast
-    device spare on den unplugged
-      browses cast
-    at 10s plug phone
-    at 10s join den loft
-    at 15s join loft den
-    at 20s unplug tv
-    at 22s plug tv
-    at 25s shutdown speaker
-    end 30s
-    """
-  expect_report(input, "study-pickers.txt", "- --runs 2 --seed 7")
+  expect_golden("study-pickers", "--runs 2 --seed 7")
 }
 
 test "a study can answer all" with scenarios {
-  input = """
-    device s1 on home
-      offers cast "S1" for 2m
-    device s2 on home
-      offers cast "S2" for 2m
-    device s3 on home
-      offers cast "S3" for 2m
-    device s4 on home
-      offers cast "S4" for 2m
-    device phone on home unplugged
-      browses cast
-    lose 30%
-    at 30s plug phone
-    end 40s
-    """
-  expect_report(input, "study-answer-all.txt", "- --runs 20 --answer-all")
+  expect_golden("study-answer-all", "--runs 20 --answer-all")
 }
 
 const idle_home = "device tv on home\nend 1s\n"
@@ -501,82 +322,25 @@ test "so does every figure in a study with rescans" (
 }
 
 test "a rescan clears a replaced television from that device's picker alone" with scenarios {
-  input = """
-    device tv on lounge
-      offers cast "Living Room" for 75m
-    device new-tv on lounge unplugged
-      offers cast "Living Room" for 75m
-    device phone on lounge
-      browses cast
-    device tablet on lounge
-      browses cast
-    at 10s unplug tv
-    at 20s plug new-tv
-    at 50s rescan phone
-    end 2m
-    """
-  expect_report(input, "rescan-replaced.txt")
+  expect_golden("rescan-replaced")
 }
 
 test "a rescan asks at once, and finds what a join has brought" with scenarios {
-  input = """
-    device tv on upstairs
-      offers cast "Bedroom" for 75m
-    device phone on downstairs
-      browses cast
-    at 9s join upstairs downstairs
-    at 10s rescan phone
-    end 20s
-    """
-  expect_report(input, "rescan-join.txt", "- --packets")
+  expect_golden("rescan-join", "--packets")
 }
 
 test "a rescan empties each of a device's pickers, and its own service comes back" with scenarios {
-  input = """
-    device tv on lounge
-      offers cast "Living Room" for 75m
-      browses cast
-      browses audio
-    device speaker on lounge
-      offers audio "Kitchen" for 75m
-    at 20s rescan tv
-    end 30s
-    """
-  expect_report(input, "rescan-two-pickers.txt")
+  expect_golden("rescan-two-pickers")
 }
 
 test "after a rescan, a relay brings back what was unplugged, but not what said goodbye"
     with scenarios {
-  input = """
-    device tv on lounge
-      offers cast "Living Room" for 75m
-    device speaker on lounge
-      offers cast "Kitchen" for 75m
-    device hub on lounge
-      relays
-    device phone on lounge
-      browses cast
-    lose 100% from tv to hub between 10s and 11s
-    at 10s shutdown tv
-    at 12s unplug speaker
-    at 20s rescan phone
-    end 30s
-    """
-  expect_report(input, "rescan-relay.txt")
+  expect_golden("rescan-relay")
 }
 
 test "a rescan whose queries are lost leaves the picker empty until one gets through"
     with scenarios {
-  input = """
-    device tv on lounge
-      offers cast "Living Room" for 75m
-    device phone on lounge
-      browses cast
-    lose 100% from phone between 20s and 22s
-    at 20s rescan phone
-    end 30s
-    """
-  expect_report(input, "rescan-lost.txt")
+  expect_golden("rescan-lost")
 }
 
 test "a rescan with no power or no picker is a mistake in its line" with scenarios {
@@ -593,119 +357,32 @@ test "a rescan with no power or no picker is a mistake in its line" with scenari
 }
 
 test "a study has a fill for a rescan, and no drop-out" with scenarios {
-  input = """
-    device tv on lounge
-      offers cast "Living Room" for 75m
-    device speaker on lounge
-      offers cast "Kitchen" for 75m
-    device phone on lounge
-      browses cast
-    at 10s unplug tv
-    at 50s rescan phone
-    end 2m
-    """
-  expect_report(input, "study-rescan.txt", "- --runs 20")
+  expect_golden("study-rescan", "--runs 20")
 }
 
 test "a television that's shut down while it probes after a restart goes at once" with scenarios {
-  input = """
-    device tv on lounge
-      offers cast TV for 75m
-    device phone on lounge
-      browses cast
-    at 10s unplug tv
-    at 20s plug tv
-    at 20.5s shutdown tv
-    end 80m
-    """
-  expect_report(input, "goodbye-probing.txt")
+  expect_golden("goodbye-probing")
 }
 
 test "a goodbye outlasts restarts and a renaming, is said once, and spares the new owner"
     with scenarios {
-  input = """
-    device tv on lounge
-      offers cast TV for 75m
-    device new-tv on lounge unplugged
-      offers cast TV for 75m
-    device phone on lounge
-      browses cast
-    at 2s unplug tv
-    at 2s plug new-tv
-    at 4s plug tv
-    at 4.4s unplug tv
-    at 4.5s plug tv
-    at 4.9s shutdown tv
-    at 5s plug tv
-    at 5.4s shutdown tv
-    end 6s
-    """
-  expect_report(input, "goodbye-renamed.txt", "- --packets")
+  expect_golden("goodbye-renamed", "--packets")
 }
 
 test "names clash whatever their spaces, their apostrophes or their kind of i" with scenarios {
-  input = """
-    device a on l
-      offers cast "Living Room" for 2m
-      offers audio "Bob's TV" for 2m
-      offers light "IŞIK" for 2m
-    device b on l unplugged
-      offers cast "Living\u{a0}Room" for 2m
-      offers audio "Bob’s  TV" for 2m
-      offers light "Işık" for 2m
-    device c on l unplugged
-      offers cast "LivingRoom" for 2m
-      offers audio "Bob’s Den" for 2m
-      offers light "Isik" for 2m
-    device p on l unplugged
-      browses cast
-      browses audio
-      browses light
-    at 3s plug b
-    at 6s plug c
-    at 9s plug p
-    end 10s
-    """
-  expect_report(input, "look-alikes.txt")
+  expect_golden("look-alikes")
 }
 
 test "a study counts such names as doubled" with scenarios {
-  input = """
-    device tv on l
-      offers cast "İpek’s TV" for 20s
-    device new-tv on l unplugged
-      offers cast "ipek's tv" for 20s
-    device p on l
-      browses cast
-    at 5s unplug tv
-    at 6s plug new-tv
-    end 30s
-    """
-  expect_report(input, "study-look-alikes.txt", "- --runs 3")
+  expect_golden("study-look-alikes", "--runs 3")
 }
 
 test "an entry whose lifetime runs out just at the end is shown to expire" with scenarios {
-  input = """
-    device tv on l
-      offers cast TV for 5s
-    device p on l
-      browses cast
-    at 1500ms unplug tv
-    end 5817ms
-    """
-  expect_report(input, "expiry-at-end.txt")
+  expect_golden("expiry-at-end")
 }
 
 test "a study stops short of the end, so that expiry is no drop-out" with scenarios {
-  input = """
-    device tv on l
-      offers cast TV for 5s
-    device p on l
-      browses cast
-    lose 100% from tv between 1500ms and 1m
-    end 5817ms
-    """
-  expect_report(input, "study-expiry-at-end.txt", "- --runs 1")
+  expect_golden("study-expiry-at-end", "--runs 1")
 }
 
 fn busy_end_home(seed: Int) -> Text {
@@ -738,19 +415,7 @@ test "wherever a run ends, its study stops short of that" (seed: i32) with scena
 
 test "three rivals can all give up a name if the winner restarts, and each gets its own"
     with scenarios {
-  input = """
-    device a on l
-      offers cast TV for 2m
-    device b on l
-      offers cast TV for 2m
-    device c on l
-      offers cast TV for 2m
-    lose 100% from c to b between 0s and 300ms
-    at 20ms unplug c
-    at 20ms plug c
-    end 10s
-    """
-  expect_report(input, "name-left-to-nobody.txt", "- --seed 872")
+  expect_golden("name-left-to-nobody", "--seed 872")
 }
 
 test "a line that ends in a backslash is refused for that" with scenarios {
@@ -762,77 +427,26 @@ test "a line that ends in a backslash is refused for that" with scenarios {
 }
 
 test "a clash between joined networks stays open while no picker of its kind asks" with scenarios {
-  input = """
-    device a on lounge
-      offers cast TV for 2m
-      offers audio Radio for 2m
-      browses audio
-    device b on loft
-      offers cast tv for 2m
-    at 5s join lounge loft
-    end 10m
-    """
-  expect_report(input, "open-clash.txt")
+  expect_golden("open-clash")
 }
 
 test "a device leaves one answer to a relay that isn't heard, and gives the next itself"
     with scenarios {
-  input = """
-    device tv on home
-      offers cast TV for 2m
-    device hub on home
-      relays
-    device phone on home unplugged
-      browses cast
-    lose 100% from tv between 0s and 500ms
-    lose 100% from hub to phone
-    at 3s plug phone
-    end 7s
-    """
-  expect_report(input, "second-chance.txt", "- --packets")
+  expect_golden("second-chance", "--packets")
 }
 
 test "a picker's query settles a clash after a join, and the loser says goodbye just once"
     with scenarios {
-  input = """
-    device old on lounge
-      offers cast TV for 2m
-    device new on loft unplugged
-      offers cast TV for 2m
-    device phone on lounge unplugged
-      browses cast
-    at 2s plug new
-    at 5s join lounge loft
-    at 5s plug phone
-    at 5.5s shutdown new
-    end 6s
-    """
-  expect_report(input, "join-clash.txt", "- --packets")
+  expect_golden("join-clash", "--packets")
 }
 
 test "a device's two services of one name each get a number, and keep it through a restart"
     with scenarios {
-  input = """
-    device a on l
-      offers cast "TV (2019)" for 2m
-    device b on l unplugged
-      offers cast "TV (2019)" for 2m
-      offers cast "TV (2019)" for 2m
-    device phone on l
-      browses cast
-    at 3s plug b
-    at 8s shutdown b
-    at 9s shutdown a
-    at 10s plug b
-    end 15s
-    """
-  expect_report(input, "twin-services.txt")
+  expect_golden("twin-services")
 }
 
 test "a file may have a byte-order mark, CR LF, comments and wide characters" with scenarios {
-  den = "\u{feff}# The den\r\ndevice テレビ on den\r\n"
-    + "  offers cast \"Ann's #1\" for 1m30s  # the big one\r\n"
-    + "device phone on den\r\n  browses cast\r\n\r\nend 2.5s\r\n"
+  den = "\u{feff}" + golden("wide-name.scenario").replace("\n", "\r\n")
   scenarios.run(main, autostart: false, files: [("homes/den.txt", den)], () => {
     expect run_command("homes/den.txt") == CommandResult { stdout: golden("wide-name.txt") }
   })
