@@ -24,6 +24,8 @@ fn expect_golden(name: Str, options: Str = "") {
   })
 }
 
+// ## Reports
+
 test "the report shows pickers over time, renamings and the answers saved" with scenarios {
   expected = CommandResult { stdout: golden("newcomer.txt") }
   with_tool(() => {
@@ -63,34 +65,6 @@ test "the summary lists what pickers show at the end, and clashes that nobody ha
   })
 }
 
-test "answers that a relay makes needless are counted as saved by another reply" with scenarios {
-  input = """
-    device tv on lounge
-      offers cast TV for 1m
-    device speaker on lounge
-      offers cast Speaker for 1m
-    device hub on lounge
-      relays
-    device phone on lounge unplugged
-      browses cast
-    at 5s plug phone
-    end 6s
-    """
-  with_tool(() => {
-    // Each service sends five packets to get its name, and then come one query and one reply.
-    expect run_command("-", input: input).stdout.ends_with("""
-      Traffic
-        packets sent           12
-        misses by a receiver    0
-        answers sent            2
-        answers saved           2
-          by the asker's copy   0
-          by another reply      2
-
-      """)
-  })
-}
-
 test "each picker and each record is shown with its own service, device and lifetime"
     with scenarios {
   input = """
@@ -126,18 +100,6 @@ test "each picker and each record is shown with its own service, device and life
   })
 }
 
-test "the summary leaves out a service that expires just as the run ends" with scenarios {
-  with_tool(() => {
-    report_until = "{tv_and_phone}\nat 5s unplug tv\nend"
-    expect run_command("-", input: "{report_until} 1m").stdout
-      .contains("21.817s  phone  cast picker shows nothing\n")
-    expect run_command("-", input: "{report_until} 21.816s").stdout
-      .contains("phone's cast picker shows 1 service\n")
-    expect run_command("-", input: "{report_until} 21.817s").stdout
-      .contains("phone's cast picker shows nothing\n")
-  })
-}
-
 test "a service that was renewed and then shut down isn't said to have expired" with scenarios {
   with_tool(() => {
     report = run_command("-", input: "{tv_and_phone}\nat 1m shutdown tv\nend 2m").stdout
@@ -153,17 +115,26 @@ test "a seed repeats its run, and another seed gives another" with scenarios {
   })
 }
 
-test "a mistake in the scenario exits with 1, and one in the command with 2" with scenarios {
+test "the withheld answers in --packets add up to the totals" (seed: Int) with scenarios {
+  set_time_limit(120s)
   with_tool(() => {
-    expect run_command("-", input: "end 1m\nat 1s plug tv")
-      == CommandResult { exit_code: 1, stderr: "livingroom: line 2: no device above is named tv\n" }
-    expect run_command("-", input: "").stderr
-      == "livingroom: the scenario: there's no end line, such as: end 5m\n"
-    expect run_command("x")
-      == CommandResult { exit_code: 2, stderr: "livingroom: \"x\": no such file or folder\n" }
-    expect run_command("newcomer --seed x").exit_code == 2
+    report = run_command("- --packets", input: homes.random_home(:quick, seed)).stdout
+    for reason in ["the asker's copy", "another reply"] {
+      lines = report.lines().filter(line => line.contains(": {reason} had enough"))
+      counts = lines.map(line => number_after("withholds ", line))
+      expect not counts.has(0) and counts.sum() == number_after("by {reason}", report)
+    }
   })
 }
+
+test "a file may have a byte-order mark, CR LF, comments and wide characters" with scenarios {
+  den = "\u{feff}" + golden("wide-name.scenario").replace("\n", "\r\n")
+  scenarios.run(main, autostart: false, files: [("homes/den.txt", den)], () => {
+    expect run_command("homes/den.txt") == CommandResult { stdout: golden("wide-name.txt") }
+  })
+}
+
+// ## Names and goodbyes
 
 test "a picker's next query settles a clash between two services that it lists" with scenarios {
   expect_golden("listed-rivals")
@@ -171,6 +142,68 @@ test "a picker's next query settles a clash between two services that it lists" 
 
 test "a listed rival that has gone draws announcements, but takes no name" with scenarios {
   expect_golden("listed-rival-gone")
+}
+
+test "a clash between joined networks stays open while no picker of its kind asks" with scenarios {
+  expect_golden("open-clash")
+}
+
+test "a picker's query settles a clash after a join, and the loser says goodbye just once"
+    with scenarios {
+  expect_golden("join-clash", "--packets")
+}
+
+test "a device's two services of one name each get a number, and keep it through a restart"
+    with scenarios {
+  expect_golden("twin-services")
+}
+
+test "names clash whatever their spaces, their apostrophes or their kind of i" with scenarios {
+  expect_golden("look-alikes")
+}
+
+test "three rivals can all give up a name if the winner restarts, and each gets its own"
+    with scenarios {
+  expect_golden("name-left-to-nobody", "--seed 872")
+}
+
+test "a television that's shut down while it probes after a restart goes at once" with scenarios {
+  expect_golden("goodbye-probing")
+}
+
+test "a goodbye outlasts restarts and a renaming, is said once, and spares the new owner"
+    with scenarios {
+  expect_golden("goodbye-renamed", "--packets")
+}
+
+// ## Relays and saved answers
+
+test "answers that a relay makes needless are counted as saved by another reply" with scenarios {
+  input = """
+    device tv on lounge
+      offers cast TV for 1m
+    device speaker on lounge
+      offers cast Speaker for 1m
+    device hub on lounge
+      relays
+    device phone on lounge unplugged
+      browses cast
+    at 5s plug phone
+    end 6s
+    """
+  with_tool(() => {
+    // Each service sends five packets to get its name, and then come one query and one reply.
+    expect run_command("-", input: input).stdout.ends_with("""
+      Traffic
+        packets sent           12
+        misses by a receiver    0
+        answers sent            2
+        answers saved           2
+          by the asker's copy   0
+          by another reply      2
+
+      """)
+  })
 }
 
 test "a relay that sends nothing adds nothing to the answers saved" with scenarios {
@@ -201,18 +234,6 @@ test "any number of idle relays leave the whole report as it was" (
   })
 }
 
-test "the withheld answers in --packets add up to the totals" (seed: Int) with scenarios {
-  set_time_limit(120s)
-  with_tool(() => {
-    report = run_command("- --packets", input: homes.random_home(:quick, seed)).stdout
-    for reason in ["the asker's copy", "another reply"] {
-      lines = report.lines().filter(line => line.contains(": {reason} had enough"))
-      counts = lines.map(line => number_after("withholds ", line))
-      expect not counts.has(0) and counts.sum() == number_after("by {reason}", report)
-    }
-  })
-}
-
 test "a relay's own services count as anyone's do" with scenarios {
   input = "{tv_and_phone}\ndevice hub on lounge\nrelays\noffers cast Hub for 20s\nend 2s"
   with_tool(() => {
@@ -227,13 +248,44 @@ test "a picker that never hears the relay fills on its second query" with scenar
   expect_golden("unheard-relay")
 }
 
-test "another asker's query doesn't use up that second chance" with scenarios {
+test "another asker's query doesn't use up a picker's second chance" with scenarios {
   expect_golden("unheard-relay-two-askers")
+}
+
+test "a device leaves one answer to a relay that isn't heard, and gives the next itself"
+    with scenarios {
+  expect_golden("second-chance", "--packets")
 }
 
 test "with --answer-all, the only saving is a reply that serves two askers" with scenarios {
   expect_golden("answer-all", "--answer-all --packets")
 }
+
+// ## Rescans
+
+test "a rescan clears a replaced television from that device's picker alone" with scenarios {
+  expect_golden("rescan-replaced")
+}
+
+test "a rescan asks at once, and finds what a join has brought" with scenarios {
+  expect_golden("rescan-join", "--packets")
+}
+
+test "a rescan empties each of a device's pickers, and its own service comes back" with scenarios {
+  expect_golden("rescan-two-pickers")
+}
+
+test "after a rescan, a relay brings back what was unplugged, but not what said goodbye"
+    with scenarios {
+  expect_golden("rescan-relay")
+}
+
+test "a rescan whose queries are lost leaves the picker empty until one gets through"
+    with scenarios {
+  expect_golden("rescan-lost")
+}
+
+// ## Studies
 
 test "a study of one run has that run's figures" with scenarios {
   expect_golden("study-one-run", "--runs 1")
@@ -255,22 +307,15 @@ test "a study can answer all" with scenarios {
   expect_golden("study-answer-all", "--runs 20 --answer-all")
 }
 
-const idle_home = "device tv on home\nend 1s\n"
-
-test "a study's wrong options exit with 2, and are named" with scenarios {
-  (options, culprit) = each(
-    ("--runs 0", "--runs"),
-    ("--runs=-1", "--runs"),
-    ("--runs 10001", "--runs"),
-    ("--runs 1.5", "--runs"),
-    ("--runs 2 --packets", "--packets"),
-    ("--runs 2 --seed 9223372036854775807", "--seed"),
-  )
-  with_tool(() => {
-    outcome = run_command("- {options}", input: idle_home)
-    expect outcome.exit_code == 2 and outcome.stdout == "" and outcome.stderr.contains(culprit)
-  })
+test "a study has a fill for a rescan, and no drop-out" with scenarios {
+  expect_golden("study-rescan", "--runs 20")
 }
+
+test "a study counts names that differ by an apostrophe or an i as doubled" with scenarios {
+  expect_golden("study-look-alikes", "--runs 3")
+}
+
+const idle_home = "device tv on home\nend 1s\n"
 
 test "a study can have 10000 runs, and reach either end of the seeds" with scenarios {
   (first, count, last) = each(
@@ -310,7 +355,7 @@ test "every figure in a study follows from the ordinary reports of its seeds" (
   expect_study_to_follow(homes.random_busy_home(seed), first_seed, run_count, answers_all)
 }
 
-test "so does every figure in a study with rescans" (
+test "every figure in a study with rescans follows from the ordinary reports of its seeds" (
   seed: Int,
   first_seed: i32,
   run_count: FewRuns,
@@ -321,67 +366,25 @@ test "so does every figure in a study with rescans" (
   expect_study_to_follow(home, first_seed, run_count, answers_all)
 }
 
-test "a rescan clears a replaced television from that device's picker alone" with scenarios {
-  expect_golden("rescan-replaced")
-}
+// ## The end of a run
 
-test "a rescan asks at once, and finds what a join has brought" with scenarios {
-  expect_golden("rescan-join", "--packets")
-}
-
-test "a rescan empties each of a device's pickers, and its own service comes back" with scenarios {
-  expect_golden("rescan-two-pickers")
-}
-
-test "after a rescan, a relay brings back what was unplugged, but not what said goodbye"
-    with scenarios {
-  expect_golden("rescan-relay")
-}
-
-test "a rescan whose queries are lost leaves the picker empty until one gets through"
-    with scenarios {
-  expect_golden("rescan-lost")
-}
-
-test "a rescan with no power or no picker is a mistake in its line" with scenarios {
-  off =
-    "device phone on lounge\n  browses cast\nat 10s unplug phone\nat 10s rescan phone\nend 30s\n"
-  no_picker =
-    "device tv on lounge\n  offers cast \"Living Room\" for 75m\nat 10s rescan tv\nend 30s\n"
+test "the summary leaves out a service that expires just as the run ends" with scenarios {
   with_tool(() => {
-    expect run_command("-", input: off)
-      == CommandResult { exit_code: 1, stderr: "livingroom: line 4: phone is off by then\n" }
-    expect run_command("-", input: no_picker)
-      == CommandResult { exit_code: 1, stderr: "livingroom: line 3: tv has no picker\n" }
+    report_until = "{tv_and_phone}\nat 5s unplug tv\nend"
+    expect run_command("-", input: "{report_until} 1m").stdout
+      .contains("21.817s  phone  cast picker shows nothing\n")
+    expect run_command("-", input: "{report_until} 21.816s").stdout
+      .contains("phone's cast picker shows 1 service\n")
+    expect run_command("-", input: "{report_until} 21.817s").stdout
+      .contains("phone's cast picker shows nothing\n")
   })
-}
-
-test "a study has a fill for a rescan, and no drop-out" with scenarios {
-  expect_golden("study-rescan", "--runs 20")
-}
-
-test "a television that's shut down while it probes after a restart goes at once" with scenarios {
-  expect_golden("goodbye-probing")
-}
-
-test "a goodbye outlasts restarts and a renaming, is said once, and spares the new owner"
-    with scenarios {
-  expect_golden("goodbye-renamed", "--packets")
-}
-
-test "names clash whatever their spaces, their apostrophes or their kind of i" with scenarios {
-  expect_golden("look-alikes")
-}
-
-test "a study counts such names as doubled" with scenarios {
-  expect_golden("study-look-alikes", "--runs 3")
 }
 
 test "an entry whose lifetime runs out just at the end is shown to expire" with scenarios {
   expect_golden("expiry-at-end")
 }
 
-test "a study stops short of the end, so that expiry is no drop-out" with scenarios {
+test "a study stops short of the end, so an expiry there is no drop-out" with scenarios {
   expect_golden("study-expiry-at-end", "--runs 1")
 }
 
@@ -413,42 +416,39 @@ test "wherever a run ends, its study stops short of that" (seed: i32) with scena
   expect_study_to_follow(busy_end_home(seed), seed, 1, answers_all: false)
 }
 
-test "three rivals can all give up a name if the winner restarts, and each gets its own"
-    with scenarios {
-  expect_golden("name-left-to-nobody", "--seed 872")
-}
+// ## Refusals
 
-test "a line that ends in a backslash is refused for that" with scenarios {
-  stderr = "livingroom: line 1: a line can't end in a backslash\n"
+test "a mistake in the scenario exits with 1, and one in the command with 2" with scenarios {
   with_tool(() => {
-    expect run_command("-", input: "device a on l\\\nend 1s\n")
-      == CommandResult { exit_code: 1, stderr }
+    expect run_command("-", input: "end 1m\nat 1s plug tv")
+      == CommandResult { exit_code: 1, stderr: "livingroom: line 2: no device above is named tv\n" }
+    expect run_command("-", input: "").stderr
+      == "livingroom: the scenario: there's no end line, such as: end 5m\n"
+    expect run_command("x")
+      == CommandResult { exit_code: 2, stderr: "livingroom: \"x\": no such file or folder\n" }
+    expect run_command("newcomer --seed x").exit_code == 2
   })
 }
 
-test "a clash between joined networks stays open while no picker of its kind asks" with scenarios {
-  expect_golden("open-clash")
+test "a file that can't be read exits with 2, and is named" with scenarios {
+  stderr = "livingroom: \"missing.txt\": no such file or folder\n"
+  with_tool(() => {
+    expect run_command("missing.txt") == CommandResult { exit_code: 2, stderr }
+  })
 }
 
-test "a device leaves one answer to a relay that isn't heard, and gives the next itself"
-    with scenarios {
-  expect_golden("second-chance", "--packets")
-}
-
-test "a picker's query settles a clash after a join, and the loser says goodbye just once"
-    with scenarios {
-  expect_golden("join-clash", "--packets")
-}
-
-test "a device's two services of one name each get a number, and keep it through a restart"
-    with scenarios {
-  expect_golden("twin-services")
-}
-
-test "a file may have a byte-order mark, CR LF, comments and wide characters" with scenarios {
-  den = "\u{feff}" + golden("wide-name.scenario").replace("\n", "\r\n")
-  scenarios.run(main, autostart: false, files: [("homes/den.txt", den)], () => {
-    expect run_command("homes/den.txt") == CommandResult { stdout: golden("wide-name.txt") }
+test "a study's wrong options exit with 2, and are named" with scenarios {
+  (options, culprit) = each(
+    ("--runs 0", "--runs"),
+    ("--runs=-1", "--runs"),
+    ("--runs 10001", "--runs"),
+    ("--runs 1.5", "--runs"),
+    ("--runs 2 --packets", "--packets"),
+    ("--runs 2 --seed 9223372036854775807", "--seed"),
+  )
+  with_tool(() => {
+    outcome = run_command("- {options}", input: idle_home)
+    expect outcome.exit_code == 2 and outcome.stdout == "" and outcome.stderr.contains(culprit)
   })
 }
 
@@ -461,17 +461,31 @@ test "steps are checked in order of time, and a mistake names its own line" with
   })
 }
 
+test "a rescan with no power or no picker is a mistake in its line" with scenarios {
+  off =
+    "device phone on lounge\n  browses cast\nat 10s unplug phone\nat 10s rescan phone\nend 30s\n"
+  no_picker =
+    "device tv on lounge\n  offers cast \"Living Room\" for 75m\nat 10s rescan tv\nend 30s\n"
+  with_tool(() => {
+    expect run_command("-", input: off)
+      == CommandResult { exit_code: 1, stderr: "livingroom: line 4: phone is off by then\n" }
+    expect run_command("-", input: no_picker)
+      == CommandResult { exit_code: 1, stderr: "livingroom: line 3: tv has no picker\n" }
+  })
+}
+
+test "a line that ends in a backslash is refused for that" with scenarios {
+  stderr = "livingroom: line 1: a line can't end in a backslash\n"
+  with_tool(() => {
+    expect run_command("-", input: "device a on l\\\nend 1s\n")
+      == CommandResult { exit_code: 1, stderr }
+  })
+}
+
 test "a bad escape in a closed quote is refused for that" with scenarios {
   stderr = "livingroom: line 1: a $'...' word has an escape that isn't valid\n"
   with_tool(() => {
     expect run_command("-", input: "device a on $'l\\c'\nend 1s\n")
       == CommandResult { exit_code: 1, stderr }
-  })
-}
-
-test "a file that can't be read exits with 2, and is named" with scenarios {
-  stderr = "livingroom: \"missing.txt\": no such file or folder\n"
-  with_tool(() => {
-    expect run_command("missing.txt") == CommandResult { exit_code: 2, stderr }
   })
 }
