@@ -24,6 +24,46 @@ fn expect_golden(name: Str, options: Str = "") {
   })
 }
 
+// ## Examples
+
+const readme: Str = embed "../README.md"
+const lounge_example: Str = embed "../examples/lounge.txt"
+const two_floors_example: Str = embed "../examples/two-floors.txt"
+
+// Whether this text is one whole indented block of README.md.
+fn readme_shows(text: Str) -> Bool {
+  indented = text.lines().map(line => if line.is_empty() { "" } else { "    {line}" })
+  readme.contains(":\n\n{indented.join("\n")}\n\n")
+}
+
+test "README.md shows examples/lounge.txt, and just what's printed for it" with scenarios {
+  expect readme_shows(lounge_example)
+  with_tool(() => {
+    expect readme_shows(run_command("-", input: lounge_example).stdout)
+  })
+}
+
+test "README.md shows just what a study of examples/lounge.txt prints" with scenarios {
+  set_time_limit(120s)
+  with_tool(() => {
+    expect readme_shows(run_command("- --runs 1000", input: lounge_example).stdout)
+  })
+}
+
+test "in examples/two-floors.txt, both pickers end up with both televisions" with scenarios {
+  with_tool(() => {
+    expect run_command("- --seed 7 --packets", input: two_floors_example).stdout.contains("""
+      Pickers at 300.000s
+        phone's cast picker shows 2 services
+          "TV" on lounge-tv
+          "TV (2)" on loft-tv
+        tablet's cast picker shows 2 services
+          "TV" on lounge-tv
+          "TV (2)" on loft-tv
+      """)
+  })
+}
+
 // ## Reports
 
 test "the report shows pickers over time, renamings and the answers saved" with scenarios {
