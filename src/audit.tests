@@ -1,6 +1,9 @@
 // Runs random homes, and holds every event against the rules in NOTES.md. The auditor is written
 // from those rules: it sees only the events, and calls none of the devices' code.
 import random
+import ./audit/goodbyes { Goodbyes }
+import ./audit/names { Names }
+import ./audit/terms { is_half_fresh, is_older_rival, is_rival, plain_key, records_in }
 import ./device { Act, Reason, Renaming }
 import ./homes
 import ./network { Delivery }
@@ -31,8 +34,6 @@ data Watched {
   last_asked: Map<Text, Time> = Map(),  // by kind
   rescanned: Time? = none,
   asks_since_rescan: Map<Text, Int> = Map(),  // by kind
-  probes: List<Service> = [],
-  in_use: List<Service> = [],
   owed: List<Wanted> = [],
   // With --answer-all, a relay may still pay these, if its copy is renewed before its wait is over.
   lapsed: List<Wanted> = [],
@@ -48,18 +49,9 @@ type Auditor {
   answers_all: Bool,
   wiring: Wiring,
   devices: List<Watched>,
-  loss_counts: Map<ServiceId, Int> = Map(),
-  taken: Map<Service, Time> = Map(),  // when each name's probing ended
+  names: Names,
+  goodbyes: Goodbyes = Goodbyes(),
   promised: Map<Service, Time> = Map(),  // until when each service's own device has vouched for it
-  claims_heard: List<(Address, Service)> = [],  // in this instant, and from their own devices
-  outranked: Set<Service> = Set(),  // claims that have been made, and have heard a better one
-  yields: Set<(Text, ServiceId, ServiceId)> = Set(),  // the name, who gave it up, and to whom
-  contests: List<(Service, Service)> = [],  // each claim that was given up, and the one that won
-  announced: Map<Service, Time> = Map(),  // when each name was last announced
-  challenged: Set<Service> = Set(),  // names in use whose device has heard a rival in this instant
-  last_used: Map<ServiceId, Service> = Map(),
-  withdrawn: Set<Service> = Set(),   // the uses of names that their devices have said goodbye for
-  goodbyes_due: List<Service> = [],  // in the order in which they have to go out
   // This instant's withheld answers: those that the rules call for, and those that devices
   // reported.
   withheld: Map<(Address, Reason, ServiceId), Int> = Map(),
@@ -70,27 +62,6 @@ type Auditor {
 }
 
 fn row(service: Service) -> Text { "{service.name.text} {service.id.device} {service.id.slot}" }
-
-fn is_half_fresh(record: Record) -> Bool { (record.left - 5ms) * 2 >= record.service.lifetime }
-
-fn is_rival(rival: Service, own: Service) -> Bool {
-  rival.id != own.id
-    and rival.kind == own.kind
-    and rival.name.text.lower_ascii() == own.name.text.lower_ascii()
-}
-
-fn is_older_rival(rival: Service, own: Service) -> Bool {
-  is_rival(rival, own)
-    and (rival.since, rival.id.device, rival.id.slot) < (own.since, own.id.device, own.id.slot)
-}
-
-fn records_in(packet: Packet) -> List<Record> {
-  match packet {
-    :announcement(service) => [Record { service, left: service.lifetime }]
-    :reply(records) => records
-    :probe(_) | :goodbye(_) | :query(_) => []
-  }
-}
 
 // A device believes in each service under the latest name heard, until a goodbye or its last copy
 // expires. Returns those, with the lifetime that's left. `expiries` has the copies that count.
@@ -120,7 +91,7 @@ fn Watched.query_deadline(self, kind: Str) -> Time {
 // What a device can answer with: its own names, and a relay's copies that have half left.
 fn Auditor.answers(self, address: Address, now: Time) -> List<Record> {
   device = @devices[address]
-  own = device.in_use.map(service => Record { service, left: service.lifetime })
+  own = @names.in_use[address].map(service => Record { service, left: service.lifetime })
   if not @scenario.members[address].setup.is_relay { return own }
   copies = device.copies(device.expiries, now)
   own + copies.filter(held => held.service.id.device != address and is_half_fresh(held))
@@ -190,8 +161,6 @@ fn Auditor.watch(edit self, instant: Instant) {
   @check_recovery(instant.now - 1us)
 
   @now = instant.now
-  @claims_heard.clear()
-  @challenged.clear()
   @withheld.clear()
   @reported_withheld = withheld_in(instant)
   for address in 0..@devices.size { @drop_lapsed_debts(address, @now) }
@@ -213,17 +182,8 @@ fn Auditor.watch(edit self, instant: Instant) {
   }
 
   @check_pickers(@now)
-  for (address, rival) in @claims_heard {
-    expect not @devices[address].in_use.any(own => is_older_rival(rival, own))
-  }
-
-  // A name that's kept has an announcement that arrives no sooner than its rival's packet did.
-  for service in @challenged {
-    is_kept = @devices[service.id.device].in_use.has(service)
-    expect not is_kept or @announced[service] + 5ms >= @now
-  }
-
-  expect @outranked.is_empty() and @goodbyes_due.is_empty()
+  @names.end_instant(@now)
+  @goodbyes.end_instant()
   expect @reported_withheld == @withheld
 }
 
@@ -239,20 +199,18 @@ fn Auditor.watch_step(edit self, action: Action) {
   }
 
   if action is :shut_down(address) {
-    for slot in 0..@scenario.members[address].setup.services.size {
-      used = @last_used.get(ServiceId { device: address, slot }) else continue
-      if not @withdrawn.has(used) { @goodbyes_due.push(used) }
-    }
+    @goodbyes.shut_down(address, @scenario.members[address].setup.services.size)
   }
 
   if action is :unplug(address) | :shut_down(address) {
+    @names.lose_power(address)
     @devices[address] = Watched { shown: @devices[address].shown }
   }
 }
 
 fn Auditor.watch_arrival(edit self, receiver: Address, delivery: Delivery) {
   match delivery.packet {
-    :probe(service) => @watch_claim(receiver, service.id.device, service)
+    :probe(service) => @names.hear_claim(receiver, service.id.device, service)
     :goodbye(service) => @devices[receiver].goodbyes.add(service)
     :query(query) => @watch_question(receiver, delivery.sender, query)
     :announcement(_) | :reply(_) => for record in records_in(delivery.packet) {
@@ -266,7 +224,7 @@ fn Auditor.watch_arrival(edit self, receiver: Address, delivery: Delivery) {
 // What a query lists is a challenge, but never a reason to give up a name, whoever is asking.
 fn Auditor.watch_question(edit self, receiver: Address, asker: Address, query: Query) {
   @devices[receiver].query_counts.increment((asker, query.kind))
-  for _, held in query.known { @challenge(receiver, held.service) }
+  for _, held in query.known { @names.hear_of(receiver, held.service) }
   for answer in @answers(receiver, @now) {
     if answer.service.kind != query.kind { continue }
     is_known = query.known.any((_, held) => held.service == answer.service and is_half_fresh(held))
@@ -287,19 +245,8 @@ fn Watched.owe(edit self, asker: Address, service: Service, now: Time) {
   @owed.push(Wanted { service, asker, query_number, asked: now, is_second_chance })
 }
 
-fn Auditor.challenge(edit self, receiver: Address, rival: Service) {
-  @challenged.extend(@devices[receiver].in_use.filter(own => is_rival(rival, own)))
-}
-
-fn Auditor.watch_claim(edit self, receiver: Address, sender: Address, rival: Service) {
-  @challenge(receiver, rival)
-  if rival.id.device != sender { return }
-  @claims_heard.push((receiver, rival))
-  @outranked.extend(@devices[receiver].probes.filter(own => is_older_rival(rival, own)))
-}
-
 fn Auditor.watch_record(edit self, receiver: Address, sender: Address, record: Record) {
-  @watch_claim(receiver, sender, record.service)
+  @names.hear_claim(receiver, sender, record.service)
   edit device = @devices[receiver]
   if record.service.id.device == sender {
     // The name is lost here, so a later record of the same packet has no answer to save.
@@ -346,21 +293,12 @@ fn Watched.settle(edit self, service: Service) -> Int {
   count
 }
 
-// The name that the user chose, with the next number after each loss.
-fn Auditor.name_of(self, id: ServiceId) -> Text {
-  chosen = @scenario.members[id.device].setup.services[id.slot].name
-  if @loss_counts.get(id) is some(count) { "{chosen} ({count + 1})" } else { chosen }
-}
-
 fn Auditor.watch_act(edit self, address: Address, act: Act) {
   match act {
     :send(packet) => @watch_send(address, packet)
     :take_name(service) => {
-      expect @devices[address].probes.count(probe => probe == service) == 3
-      expect service.name.text == @name_of(service.id)
-      @devices[address].in_use.push(service)
-      @taken[service] = @now
-      @last_used[service.id] = service
+      @names.take_name(address, service, @now)
+      @goodbyes.take_name(service)
     }
     :rename(renaming) => @watch_renaming(address, renaming)
     :withhold(_, _) => {}
@@ -369,44 +307,10 @@ fn Auditor.watch_act(edit self, address: Address, act: Act) {
 
 fn Auditor.watch_renaming(edit self, address: Address, renaming: Renaming) {
   given_up = renaming.given_up
-  (_, winner) = @claims_heard.first_where(((hearer, rival)) => {
-    hearer == address and rival.id.device == renaming.winner and is_older_rival(rival, given_up)
-  }) else panic("a name is only given up to a better claim that has just been heard")
-
-  // However they're ranked, two services never each give up one name to the other.
-  name = given_up.name.text.lower_ascii()
-  expect not @yields.has((name, winner.id, given_up.id))
-  @yields.add((name, given_up.id, winner.id))
-
-  expect given_up.name.text == @name_of(given_up.id)
-  @loss_counts.increment(given_up.id)
-  expect renaming.new_name == @name_of(given_up.id)
-  @contests.push((given_up, winner))
-  @check_name_is_kept(given_up)
-  _ = @outranked.swap_remove(given_up)
-  if @devices[address].in_use.has(given_up) { @goodbyes_due.push(given_up) }
-  @devices[address].probes.retain(service => service != given_up)
-  @devices[address].in_use.retain(service => service != given_up)
+  if @names.in_use[address].has(given_up) { @goodbyes.lose_name_in_use(given_up) }
+  @names.rename(address, renaming, @wiring)
   _ = @devices[address].settle(given_up)
   @totals.renamings.push((@now, renaming))
-}
-
-// A name is left to nobody only if it had three rivals or more, and one that won it then restarted.
-fn Auditor.check_name_is_kept(self, given_up: Service) {
-  name = given_up.name.text.lower_ascii()
-  for device, member in @scenario.members {
-    if not @wiring.reaches(device, given_up.id.device) { continue }
-    for slot, offered in member.setup.services {
-      has_name = @name_of(ServiceId { device, slot }).lower_ascii() == name
-      if has_name and offered.kind == given_up.kind { return }
-    }
-  }
-
-  contests = @contests.filter(((loser, _)) => loser == given_up or is_rival(loser, given_up))
-  expect contests.size >= 3
-  expect contests.any(((_, winner)) => {
-    contests.any(((loser, _)) => loser.id == winner.id and loser.since > winner.since)
-  })
 }
 
 fn Auditor.watch_send(edit self, address: Address, packet: Packet) {
@@ -419,27 +323,12 @@ fn Auditor.watch_send(edit self, address: Address, packet: Packet) {
   }
 
   match packet {
-    :probe(service) => @devices[address].probes.push(service)
+    :probe(service) => @names.send_probe(address, service)
     :query(query) => @watch_query(address, query)
     :reply(records) => @watch_reply(address, records)
-    :announcement(service) => @watch_announcement(service)
-    :goodbye(service) => {
-      expect service.id.device == address and @goodbyes_due.first() == service
-      _ = @goodbyes_due.remove(0)
-      @withdrawn.add(service)
-    }
+    :announcement(service) => @names.send_announcement(service, @now)
+    :goodbye(service) => @goodbyes.send_goodbye(address, service)
   }
-}
-
-// Apart from the two that come with a name, an announcement needs a rival to answer, and however
-// many rivals there are, no two are on their way at once.
-fn Auditor.watch_announcement(edit self, service: Service) {
-  if @now != @taken[service] and @now != @taken[service] + 1s {
-    expect @challenged.has(service)
-    expect @announced[service] + 5ms < @now
-  }
-
-  @announced[service] = @now
 }
 
 fn Auditor.watch_query(edit self, address: Address, query: Query) {
@@ -474,13 +363,6 @@ fn Auditor.watch_reply(edit self, address: Address, records: [Record]) {
   @devices[address].lapsed.clear()
 }
 
-// The services that a device could hear from now.
-fn Auditor.services_near(self, address: Address) -> List<Service> {
-  @devices
-    .flat_map(device => device.in_use)
-    .filter(service => @wiring.reaches(address, service.id.device))
-}
-
 // The longest gap between queries, the longest wait to reply, and the packets' time on the way.
 const time_to_ask = 60s + 120ms + 3 * 5ms
 
@@ -491,9 +373,9 @@ fn Auditor.check_recovery(self, now: Time) {
     if not @wiring.is_on[address] { continue }
     for kind in member.setup.picker_kinds {
       shown = @devices[address].should_show(kind, now)
-      present = @services_near(address).filter(service => service.kind == kind)
+      present = @names.services_near(address, @wiring).filter(service => service.kind == kind)
       for service in present {
-        expect shown.has(service) or calm < time_to_ask or now < @taken[service] + 5ms
+        expect shown.has(service) or calm < time_to_ask or now < @names.taken[service] + 5ms
         expect calm < time_to_ask or not present.any(rival => is_rival(rival, service))
       }
 
@@ -524,31 +406,16 @@ fn Auditor.check_recovered(
   }
 
   expect Set.of(shown) == Set.of(present)
-  expect Set.of(shown.map(service => service.name.text.lower_ascii())).size == offered_count
+  expect Set.of(shown.map(service => plain_key(service.name.text))).size == offered_count
 }
 
 // Every home runs for long enough that its pickers have been held to all of rule 5.
 fn Auditor.check_end(self) {
   for address, member in @scenario.members {
     if not @wiring.is_on[address] { continue }
-    expect @devices[address].in_use.size == member.setup.services.size
+    expect @names.in_use[address].size == member.setup.services.size
     expect member.setup.picker_kinds.all(kind => @now - @calm_since > @time_to_recover(kind))
   }
-}
-
-// The report lists each clash on a network once, and none between networks that are apart.
-fn Auditor.check_open_clashes(self, listed: [(Service, Service)]) {
-  var clashes = Set<(Service, Service)>()
-  for address, device in @devices {
-    for own in device.in_use {
-      for rival in @services_near(address) {
-        if is_older_rival(rival, own) { clashes.add((rival, own)) }
-      }
-    }
-  }
-
-  expect listed.size == clashes.size
-  expect clashes.all(((older, newer)) => listed.has((older, newer)) or listed.has((newer, older)))
 }
 
 // Returns the run's renamings.
@@ -559,6 +426,7 @@ fn audit(home: Str, seed: Int, answers_all: Bool = false) -> List<(Time, Renamin
     scenario,
     answers_all,
     wiring: Wiring(scenario),
+    names: Names(scenario),
     devices: scenario.members.map(_ => Watched {}),
   }
 
@@ -569,7 +437,7 @@ fn audit(home: Str, seed: Int, answers_all: Bool = false) -> List<(Time, Renamin
 
   auditor.watch(Instant { now: scenario.end - 1us, events: [] })
   auditor.check_end()
-  auditor.check_open_clashes(simulation.open_clashes())
+  auditor.names.check_open_clashes(simulation.open_clashes(), auditor.wiring)
   expect summary == auditor.totals
   summary.renamings
 }

@@ -1,5 +1,5 @@
 // Scenarios for the audit and for studies: random homes, and the ones in which the audit has found
-// something.
+// something. They keep to plain ASCII names, since the auditor and the reader only fold ASCII case.
 import random { Rng }
 import time
 import ./parser { parse }

@@ -145,7 +145,7 @@ fn picker_rows(scenario: Scenario, scenes: [Scene], device: Str, kind: Str) -> L
 
     length = (scenes.get(index + 1)?.at else scenario.end.ms()) - scene.at
     entries = scene.entries(device, kind)
-    names = entries.map(entry => entry.name.lower_ascii())
+    names = entries.map(entry => entry.name.lower_ascii())  // The homes keep to plain names.
     is_missing = scene.is_missing(scenario, device, kind)
     is_stale = not entries.all(entry => scene.in_use.has(entry))
     is_doubled = names.any(name => names.count(other => other == name) > 1)
