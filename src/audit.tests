@@ -1,9 +1,12 @@
 // Runs random homes, and holds every event against the rules in NOTES.md. The auditor is written
 // from those rules: it sees only the events, and calls none of the devices' code.
 import random
+import ./audit/copies { Copies }
 import ./audit/goodbyes { Goodbyes }
 import ./audit/names { Names }
-import ./audit/terms { is_half_fresh, is_older_rival, is_rival, plain_key, records_in }
+import ./audit/pickers { Pickers }
+import ./audit/recovery { Recovery }
+import ./audit/terms { is_half_fresh, is_older_rival, records_in }
 import ./device { Act, Reason, Renaming }
 import ./homes
 import ./network { Delivery }
@@ -26,14 +29,8 @@ data Wanted {
 
 // What the auditor knows of one device, since it was last plugged in.
 data Watched {
-  plugged_in: Time = 0s,
-  expiries: Map<Service, Time> = Map(),         // the latest of all the copies heard
-  picker_expiries: Map<Service, Time> = Map(),  // the same, of those heard since the last rescan
-  goodbyes: Set<Service> = Set(),
-  shown: Map<Text, Set<Text>> = Map(),  // by kind
-  last_asked: Map<Text, Time> = Map(),  // by kind
-  rescanned: Time? = none,
-  asks_since_rescan: Map<Text, Int> = Map(),  // by kind
+  copies: Copies = Copies(),
+  pickers: Pickers = Pickers(),
   owed: List<Wanted> = [],
   // With --answer-all, a relay may still pay these, if its copy is renewed before its wait is over.
   lapsed: List<Wanted> = [],
@@ -57,43 +54,15 @@ type Auditor {
   withheld: Map<(Address, Reason, ServiceId), Int> = Map(),
   reported_withheld: Map<(Address, Reason, ServiceId), Int> = Map(),
   totals: Summary = Summary {},  // what the report should add up to
-  calm_since: Time = 0s,         // the last step or lost packet
+  recovery: Recovery,
   now: Time = 0s,
-}
-
-fn row(service: Service) -> Text { "{service.name.text} {service.id.device} {service.id.slot}" }
-
-// A device believes in each service under the latest name heard, until a goodbye or its last copy
-// expires. Returns those, with the lifetime that's left. `expiries` has the copies that count.
-fn Watched.copies(self, expiries: Map<Service, Time>, now: Time) -> List<Record> {
-  heard_of = @expiries.keys() + @goodbyes.keys()
-  expiries.filter_map((service, expires) => {
-    is_replaced = heard_of.any(other => other.id == service.id and other.since > service.since)
-    if is_replaced or @goodbyes.has(service) or expires <= now { return none }
-    Record { service, left: expires - now }
-  })
-}
-
-fn Watched.should_show(self, kind: Str, now: Time) -> List<Service> {
-  @copies(@picker_expiries, now)
-    .map(record => record.service)
-    .filter(service => service.kind == kind)
-}
-
-// The latest time for a picker's next query.
-fn Watched.query_deadline(self, kind: Str) -> Time {
-  asked = @last_asked.get(kind) else return @rescanned else (@plugged_in + 120ms)
-  rescanned = @rescanned else return asked + 60s
-  count = @asks_since_rescan.get(kind) else return max(rescanned, asked + 1s)
-  asked + ([1s, 2s, 4s, 8s, 16s, 32s].get(count - 1) else 60s)
 }
 
 // What a device can answer with: its own names, and a relay's copies that have half left.
 fn Auditor.answers(self, address: Address, now: Time) -> List<Record> {
-  device = @devices[address]
   own = @names.in_use[address].map(service => Record { service, left: service.lifetime })
   if not @scenario.members[address].setup.is_relay { return own }
-  copies = device.copies(device.expiries, now)
+  copies = @devices[address].copies.in_relay(now)
   own + copies.filter(held => held.service.id.device != address and is_half_fresh(held))
 }
 
@@ -133,11 +102,10 @@ fn Auditor.withhold(edit self, address: Address, reason: Reason, service: Servic
 fn Auditor.check_pickers(self, now: Time) {
   for address, device in @devices {
     for kind in @scenario.members[address].setup.picker_kinds {
-      services = device.should_show(kind, now)
-      expect (device.shown.get(kind) else Set<Text>())
-        == Set.of(services.map(service => row(service)))
+      services = device.copies.should_show(kind, now)
+      device.pickers.check_shows(kind, services)
       for service in services { expect now < @promised[service] }
-      expect now <= device.query_deadline(kind) or not @wiring.is_on[address]
+      expect now <= device.pickers.query_deadline(kind) or not @wiring.is_on[address]
     }
   }
 }
@@ -158,7 +126,9 @@ fn Auditor.watch(edit self, instant: Instant) {
   @wiring.check_done_by(instant.now - 1us)
   @check_pickers(instant.now - 1us)
   @check_debts(instant.now)
-  @check_recovery(instant.now - 1us)
+  for address, device in @devices {
+    @recovery.check(address, device.copies, @names, @wiring, instant.now - 1us)
+  }
 
   @now = instant.now
   @withheld.clear()
@@ -170,14 +140,11 @@ fn Auditor.watch(edit self, instant: Instant) {
       :arrival(delivery) => {
         @wiring.watch_arrival(delivery, @now)
         @totals.packets_missed += delivery.missed_by.size
-        if not delivery.missed_by.is_empty() { @calm_since = @now }
+        if not delivery.missed_by.is_empty() { @recovery.disturb(@now) }
         for receiver in delivery.heard_by { @watch_arrival(receiver, delivery) }
       }
       :act(address, act) => @watch_act(address, act)
-      :picker(change) => {
-        rows = change.after.map(entry => row(entry.service))
-        @devices[change.device].shown[change.kind] = Set.of(rows)
-      }
+      :picker(change) => @devices[change.device].pickers.show(change)
     }
   }
 
@@ -189,29 +156,33 @@ fn Auditor.watch(edit self, instant: Instant) {
 
 fn Auditor.watch_step(edit self, action: Action) {
   @wiring.watch_step(action, @now)
-  @calm_since = @now
-  if action is :plug_in(address) { @devices[address].plugged_in = @now }
-  if action is :rescan(address) {
-    edit device = @devices[address]
-    device.rescanned = @now
-    device.picker_expiries.clear()
-    device.asks_since_rescan.clear()
+  @recovery.disturb(@now)
+  match action {
+    :plug_in(address) => @devices[address].pickers.plug_in(@now)
+    :unplug(address) => @lose_power(address)
+    :shut_down(address) => {
+      @goodbyes.shut_down(address, @scenario.members[address].setup.services.size)
+      @lose_power(address)
+    }
+    :rescan(address) => {
+      @devices[address].copies.rescan()
+      @devices[address].pickers.rescan(@now)
+    }
+    :join(_, _) => {}
   }
+}
 
-  if action is :shut_down(address) {
-    @goodbyes.shut_down(address, @scenario.members[address].setup.services.size)
-  }
-
-  if action is :unplug(address) | :shut_down(address) {
-    @names.lose_power(address)
-    @devices[address] = Watched { shown: @devices[address].shown }
-  }
+fn Auditor.lose_power(edit self, address: Address) {
+  @names.lose_power(address)
+  edit device = @devices[address]
+  device.pickers.lose_power()
+  device = Watched { pickers: device.pickers }
 }
 
 fn Auditor.watch_arrival(edit self, receiver: Address, delivery: Delivery) {
   match delivery.packet {
     :probe(service) => @names.hear_claim(receiver, service.id.device, service)
-    :goodbye(service) => @devices[receiver].goodbyes.add(service)
+    :goodbye(service) => @devices[receiver].copies.hear_goodbye(service)
     :query(query) => @watch_question(receiver, delivery.sender, query)
     :announcement(_) | :reply(_) => for record in records_in(delivery.packet) {
       @watch_record(receiver, delivery.sender, record)
@@ -255,8 +226,7 @@ fn Auditor.watch_record(edit self, receiver: Address, sender: Address, record: R
     })
   }
 
-  add_copy(edit device.expiries, record, @now)
-  add_copy(edit device.picker_expiries, record, @now)
+  device.copies.hear_record(record, @now)
   if @answers_all or not is_half_fresh(record) { return }
   count = if record.service.id.device == receiver and sender != receiver {
     device.leave_to_relay(record.service)
@@ -265,11 +235,6 @@ fn Auditor.watch_record(edit self, receiver: Address, sender: Address, record: R
   }
 
   @withhold(receiver, :other_reply, record.service, count)
-}
-
-fn add_copy(edit expiries: Map<Service, Time>, record: Record, now: Time) {
-  edit expires = expiries.get_or_insert(record.service, 0s)
-  expires = max(expires, now - 5ms + record.left)
 }
 
 // Returns how many askers the device leaves to a relay that has answered for its own service.
@@ -324,21 +289,14 @@ fn Auditor.watch_send(edit self, address: Address, packet: Packet) {
 
   match packet {
     :probe(service) => @names.send_probe(address, service)
-    :query(query) => @watch_query(address, query)
+    :query(query) => {
+      edit device = @devices[address]
+      device.pickers.send_query(query, device.copies, @now)
+    }
     :reply(records) => @watch_reply(address, records)
     :announcement(service) => @names.send_announcement(service, @now)
     :goodbye(service) => @goodbyes.send_goodbye(address, service)
   }
-}
-
-fn Auditor.watch_query(edit self, address: Address, query: Query) {
-  edit device = @devices[address]
-  if device.last_asked.get(query.kind) is some(asked) { expect 1s <= @now - asked <= 60s }
-  device.last_asked[query.kind] = @now
-  device.asks_since_rescan.increment(query.kind)
-  known =
-    device.copies(device.picker_expiries, @now).filter(record => record.service.kind == query.kind)
-  expect query.known == Map.of(known, record => (record.service.id, record))
 }
 
 // A reply has all that's owed, and nothing else. Each asker after the first is an answer withheld.
@@ -363,61 +321,6 @@ fn Auditor.watch_reply(edit self, address: Address, records: [Record]) {
   @devices[address].lapsed.clear()
 }
 
-// The longest gap between queries, the longest wait to reply, and the packets' time on the way.
-const time_to_ask = 60s + 120ms + 3 * 5ms
-
-// Holds each picker to the times that NOTES.md gives for rule 5.
-fn Auditor.check_recovery(self, now: Time) {
-  calm = now - @calm_since
-  for address, member in @scenario.members {
-    if not @wiring.is_on[address] { continue }
-    for kind in member.setup.picker_kinds {
-      shown = @devices[address].should_show(kind, now)
-      present = @names.services_near(address, @wiring).filter(service => service.kind == kind)
-      for service in present {
-        expect shown.has(service) or calm < time_to_ask or now < @names.taken[service] + 5ms
-        expect calm < time_to_ask or not present.any(rival => is_rival(rival, service))
-      }
-
-      if calm >= @time_to_recover(kind) { @check_recovered(address, kind, shown, present) }
-    }
-  }
-}
-
-fn Auditor.time_to_recover(self, kind: Str) -> Duration {
-  offered = @scenario.members.flat_map(member => member.setup.services)
-  lifetimes = offered.filter_map(each => if each.kind == kind { each.lifetime } else { none })
-  max(lifetimes.max() else 0s, 61s + lifetimes.size * 1s)
-}
-
-// The picker shows every service of the devices that it can reach, each under a name of its own.
-fn Auditor.check_recovered(
-  self,
-  address: Address,
-  kind: Str,
-  shown: [Service],
-  present: [Service],
-) {
-  var offered_count = 0
-  for other, member in @scenario.members {
-    if @wiring.is_on[other] and @wiring.reaches(address, other) {
-      offered_count += member.setup.services.count(service => service.kind == kind)
-    }
-  }
-
-  expect Set.of(shown) == Set.of(present)
-  expect Set.of(shown.map(service => plain_key(service.name.text))).size == offered_count
-}
-
-// Every home runs for long enough that its pickers have been held to all of rule 5.
-fn Auditor.check_end(self) {
-  for address, member in @scenario.members {
-    if not @wiring.is_on[address] { continue }
-    expect @names.in_use[address].size == member.setup.services.size
-    expect member.setup.picker_kinds.all(kind => @now - @calm_since > @time_to_recover(kind))
-  }
-}
-
 // Returns the run's renamings.
 fn audit(home: Str, seed: Int, answers_all: Bool = false) -> List<(Time, Renaming)> {
   scenario = parse(home)
@@ -427,6 +330,7 @@ fn audit(home: Str, seed: Int, answers_all: Bool = false) -> List<(Time, Renamin
     answers_all,
     wiring: Wiring(scenario),
     names: Names(scenario),
+    recovery: Recovery(scenario),
     devices: scenario.members.map(_ => Watched {}),
   }
 
@@ -436,7 +340,7 @@ fn audit(home: Str, seed: Int, answers_all: Bool = false) -> List<(Time, Renamin
   }
 
   auditor.watch(Instant { now: scenario.end - 1us, events: [] })
-  auditor.check_end()
+  auditor.recovery.check_end(auditor.names, auditor.wiring, auditor.now)
   auditor.names.check_open_clashes(simulation.open_clashes(), auditor.wiring)
   expect summary == auditor.totals
   summary.renamings
