@@ -22,19 +22,38 @@ fn audit(home: Str, seed: Int, answers_all: Bool = false) -> List<(Time, Renamin
   summary.renamings
 }
 
-test "every event in a random home keeps the rules, and it recovers in time" (seed: Int) {
+// ## Random homes
+// A test draws seeds for a set time, so each kind of home has its own, and takes no runs from
+// another.
+
+test "a home with lifetimes of seconds keeps the rules" (seed: Int) {
   set_time_limit(120s)
   _ = audit(homes.random_home(:quick, seed), seed)
 }
 
-test "so does a home with lifetimes of both seconds and minutes" (seed: Int) {
+test "a home with lifetimes of seconds keeps the rules with --answer-all" (seed: Int) {
+  set_time_limit(120s)
+  _ = audit(homes.random_home(:quick, seed), seed, answers_all: true)
+}
+
+test "a home with lifetimes of seconds and minutes keeps the rules" (seed: Int) {
   set_time_limit(120s)
   _ = audit(homes.random_home(:mixed, seed), seed)
 }
 
-test "so does a home with lifetimes of up to 75 minutes" (seed: Int) {
+test "a home with lifetimes of seconds and minutes keeps the rules with --answer-all" (seed: Int) {
+  set_time_limit(120s)
+  _ = audit(homes.random_home(:mixed, seed), seed, answers_all: true)
+}
+
+test "a home with lifetimes of up to 75 minutes keeps the rules" (seed: Int) {
   set_time_limit(120s)
   _ = audit(homes.random_home(:slow, seed), seed)
+}
+
+test "a home with lifetimes of up to 75 minutes keeps the rules with --answer-all" (seed: Int) {
+  set_time_limit(120s)
+  _ = audit(homes.random_home(:slow, seed), seed, answers_all: true)
 }
 
 // A run is the same up to an added step, so the first one shows when the second should lose power.
@@ -47,56 +66,46 @@ fn audit_restarting_rival(seed: Int, answers_all: Bool = false) {
   _ = audit(home + restart, seed, answers_all)
 }
 
-test "so does a home where a rival restarts just as a clash is settled" (seed: Int) {
+test "a home where a rival restarts as a clash is settled keeps the rules" (seed: Int) {
   set_time_limit(120s)
   audit_restarting_rival(seed)
 }
 
-test "so does a home whose pickers seldom hear its relays" (seed: Int) {
-  set_time_limit(120s)
-  _ = audit(homes.random_unheard_relays(seed), seed)
-}
-
-// These are tests of their own, so that they take no runs from those above.
-test "with --answer-all, so does a home with lifetimes of seconds" (seed: Int) {
-  set_time_limit(120s)
-  _ = audit(homes.random_home(:quick, seed), seed, answers_all: true)
-}
-
-test "with --answer-all, so does a home with both seconds and minutes" (seed: Int) {
-  set_time_limit(120s)
-  _ = audit(homes.random_home(:mixed, seed), seed, answers_all: true)
-}
-
-test "with --answer-all, so does a home with up to 75 minutes" (seed: Int) {
-  set_time_limit(120s)
-  _ = audit(homes.random_home(:slow, seed), seed, answers_all: true)
-}
-
-test "with --answer-all, so does a home where a rival restarts" (seed: Int) {
+test "a home where a rival restarts keeps the rules with --answer-all" (seed: Int) {
   set_time_limit(120s)
   audit_restarting_rival(seed, answers_all: true)
 }
 
-test "with --answer-all, so does a home whose relays are seldom heard" (seed: Int) {
+test "a home whose relays are seldom heard keeps the rules" (seed: Int) {
+  set_time_limit(120s)
+  _ = audit(homes.random_unheard_relays(seed), seed)
+}
+
+test "a home whose relays are seldom heard keeps the rules with --answer-all" (seed: Int) {
   set_time_limit(120s)
   _ = audit(homes.random_unheard_relays(seed), seed, answers_all: true)
 }
 
-test "so does a home with rescans" (seed: Int, pace: homes.Pace, answers_all: Bool) {
-  set_time_limit(120s)
-  _ = audit(homes.with_rescans(homes.random_home(pace, seed), seed), seed, answers_all)
+fn audit_with_rescans(home: Str, seed: Int, answers_all: Bool) {
+  _ = audit(homes.with_rescans(home, seed), seed, answers_all)
 }
 
-test "so does one with rescans whose relays are seldom heard" (seed: Int, answers_all: Bool) {
+test "a home with rescans keeps the rules" (seed: Int, pace: homes.Pace, answers_all: Bool) {
   set_time_limit(120s)
-  _ = audit(homes.with_rescans(homes.random_unheard_relays(seed), seed), seed, answers_all)
+  audit_with_rescans(homes.random_home(pace, seed), seed, answers_all)
 }
 
-test "so does one with rescans whose services all want one name" (seed: Int, answers_all: Bool) {
+test "a home with rescans and seldom-heard relays keeps the rules" (seed: Int, answers_all: Bool) {
   set_time_limit(120s)
-  _ = audit(homes.with_rescans(homes.random_rivals(seed), seed), seed, answers_all)
+  audit_with_rescans(homes.random_unheard_relays(seed), seed, answers_all)
 }
+
+test "a home with rescans and rivals for one name keeps the rules" (seed: Int, answers_all: Bool) {
+  set_time_limit(120s)
+  audit_with_rescans(homes.random_rivals(seed), seed, answers_all)
+}
+
+// ## Fixed homes
 
 test "rivals whose probes cross get names of their own, whenever the winner restarts" {
   set_time_limit(120s)
