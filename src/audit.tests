@@ -115,7 +115,8 @@ test "rivals whose probes cross get names of their own, whenever the winner rest
   for off_ms in 18..32 {
     for on_ms in off_ms..off_ms + 12 {
       restart = "at {off_ms}ms unplug c\nat {on_ms}ms plug c"
-      renamings = audit("{homes.crossing_probes}\n{b_misses_c}\n{restart}", 872)
+      renamings =
+        audit("{homes.crossing_probes}\n{b_misses_c}\n{restart}", homes.crossing_probes_seed)
       if renamings.count(((_, renaming)) => renaming.new_name == "TV (2)") == 3 {
         is_ever_left_to_nobody = true
       }
@@ -129,18 +130,22 @@ test "a home where only a picker has heard both rivals" {
   _ = audit(homes.hidden_clash, 1, each(false, true))
 }
 
+fn audit_replay(replay: homes.Replay, answers_all: Bool) {
+  for seed in replay.seeds { _ = audit(replay.home, seed, answers_all) }
+}
+
 test "a home where a device hears its own defense just after it has lost the name" {
-  _ = audit(homes.late_defense, 640, each(false, true))
+  audit_replay(homes.late_defense, answers_all: each(false, true))
 }
 
 test "a home where one reply both takes a name and relays the answer for it" {
-  _ = audit(homes.claim_and_relayed_answer, -32377, each(false, true))
+  audit_replay(homes.claim_and_relayed_answer, answers_all: each(false, true))
 }
 
 test "a home where a relay's copy grows too old just before another reply renews it" {
-  _ = audit(homes.copy_lapses_in_a_relay, 3569287181, each(false, true))
+  audit_replay(homes.copy_lapses_in_a_relay, answers_all: each(false, true))
 }
 
 test "a home where a relay's copy grows too old, and is renewed before its reply is due" {
-  _ = audit(homes.copy_renewed_in_a_relay, 4, each(false, true))
+  audit_replay(homes.copy_renewed_in_a_relay, answers_all: each(false, true))
 }

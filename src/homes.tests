@@ -6,6 +6,8 @@ import ./parser { parse }
 import ./service { Address, Time }
 import ./simulation { Simulation }
 
+// ## Random homes
+
 fn pick(edit rng: Rng, choices: [Str]) -> Text { choices[rng.below(choices.size)] }
 
 // `trouble_ms` is how long the losses, unpluggings and joins go on. The rest of the run is a little
@@ -217,6 +219,11 @@ pub fn with_busy_end(home: Str, seed: Int) -> Text {
   "{kept.join("\n")}\nend {end_ms}ms\n"
 }
 
+// ## Fixed homes
+
+// A home, and the seeds to run it with.
+pub data Replay { seeds: List<Int>, home: Text }
+
 // The first television misses the second's probes and announcements, but the picker hears both.
 pub const hidden_clash = """
   device first on lounge
@@ -230,7 +237,9 @@ pub const hidden_clash = """
   end 80m
   """
 
-// With seed 872, c first probes at 19ms, a at 22ms and b at 25ms.
+// With this seed, c first probes at 19ms, a at 22ms and b at 25ms.
+pub const crossing_probes_seed = 872
+
 pub const crossing_probes = """
   device a on l
     offers cast TV for 20s
@@ -243,101 +252,120 @@ pub const crossing_probes = """
   end 150s
   """
 
-pub const late_defense = """
-  device d0 on n0
-    offers cast tv for 5s
-    offers cast "TV (2)" for 5s
-    browses audio
-  device d1 on n1
-    offers audio "TV (2)" for 30s
-    offers cast TV for 30s
-    browses cast
-  device d2 on n2
-    offers cast "TV (2)" for 12s
-  device d3 on n0
-    browses cast
-    browses audio
-    relays
-  at 3924ms unplug d3
-  at 3925ms plug d3
-  at 9289ms shutdown d2
-  at 9935ms plug d2
-  at 19109ms join n1 n2
-  at 22558ms join n0 n1
-  lose 60% between 0s and 40s
-  lose 100% from d0 to d1 between 0s and 23s
-  end 150s
-  """
+// At 50.715s, d2 loses "TV (2)" to d0, and then hears its own defense of that name while it still
+// owes an answer for it. That answer could no longer be sent, so it mustn't count as saved.
+pub const late_defense = Replay {
+  seeds: [640],
+  home: """
+    device d0 on n0
+      offers cast tv for 5s
+      offers cast "TV (2)" for 5s
+      browses audio
+    device d1 on n1
+      offers audio "TV (2)" for 30s
+      offers cast TV for 30s
+      browses cast
+    device d2 on n2
+      offers cast "TV (2)" for 12s
+    device d3 on n0
+      browses cast
+      browses audio
+      relays
+    at 3924ms unplug d3
+    at 3925ms plug d3
+    at 9289ms shutdown d2
+    at 9935ms plug d2
+    at 19109ms join n1 n2
+    at 22558ms join n0 n1
+    lose 60% between 0s and 40s
+    lose 100% from d0 to d1 between 0s and 23s
+    end 150s
+    """,
+}
 
-pub const claim_and_relayed_answer = """
-  device d0 on n0
-    offers cast TV for 12s
-    offers cast "TV (2)" for 5s
-    browses cast
-    relays
-  device d1 on n1
-    browses cast
-    browses audio
-  device d2 on n2
-    offers cast TV for 30s
-    offers cast tv for 12s
-  device d3 on n0
-    offers audio "TV (2)" for 5s
-    browses cast
-  at 1110ms unplug d2
-  at 9709ms shutdown d3
-  at 10488ms plug d2
-  at 16228ms plug d3
-  at 19291ms join n0 n1
-  at 38638ms join n1 n2
-  lose 60% between 0s and 40s
-  lose 100% from d0 to d1 between 0s and 1s
-  end 150s
-  """
+// With seed 26, one reply from d0 at 40.926s first takes "tv (2)" from d2, and then relays d2's
+// answer for that name, which mustn't count as saved. The other seed first found this, under older
+// rules, and no longer leads to it.
+pub const claim_and_relayed_answer = Replay {
+  seeds: [26, -32377],
+  home: """
+    device d0 on n0
+      offers cast TV for 12s
+      offers cast "TV (2)" for 5s
+      browses cast
+      relays
+    device d1 on n1
+      browses cast
+      browses audio
+    device d2 on n2
+      offers cast TV for 30s
+      offers cast tv for 12s
+    device d3 on n0
+      offers audio "TV (2)" for 5s
+      browses cast
+    at 1110ms unplug d2
+    at 9709ms shutdown d3
+    at 10488ms plug d2
+    at 16228ms plug d3
+    at 19291ms join n0 n1
+    at 38638ms join n1 n2
+    lose 60% between 0s and 40s
+    lose 100% from d0 to d1 between 0s and 1s
+    end 150s
+    """,
+}
 
-pub const copy_lapses_in_a_relay = """
-  device d0 on n0
-    offers cast "TV (2)" for 12s
-    offers cast TV for 30s
-    relays
-  device d1 on n1
-    offers cast tv for 30s
-    offers cast "TV (2)" for 30s
-    browses cast
-    browses audio
-    relays
-  at 9827ms shutdown d1
-  at 9828ms plug d1
-  at 18779ms shutdown d1
-  at 18781ms plug d1
-  device d2 on n2
-    offers audio TV for 5s
-    offers audio TV for 30s
-    browses cast
-  device d3 on n0
-    browses audio
-    relays
-  at 390ms unplug d3
-  at 8551ms plug d3
-  device d4 on n1
-    offers cast tv for 12s
-  at 0ms join n0 n1
-  at 4901ms join n1 n2
-  lose 0% between 0s and 40s
-  lose 100% from d0 to d1 between 0s and 17s
-  end 150s
-  """
+// The relay d3 owes an answer for d0's "TV (2) (2)", but its copy is under half left when d0's own
+// reply renews it at 16.946s. That answer had lapsed, so d3 mustn't report it as withheld.
+pub const copy_lapses_in_a_relay = Replay {
+  seeds: [3569287181],
+  home: """
+    device d0 on n0
+      offers cast "TV (2)" for 12s
+      offers cast TV for 30s
+      relays
+    device d1 on n1
+      offers cast tv for 30s
+      offers cast "TV (2)" for 30s
+      browses cast
+      browses audio
+      relays
+    at 9827ms shutdown d1
+    at 9828ms plug d1
+    at 18779ms shutdown d1
+    at 18781ms plug d1
+    device d2 on n2
+      offers audio TV for 5s
+      offers audio TV for 30s
+      browses cast
+    device d3 on n0
+      browses audio
+      relays
+    at 390ms unplug d3
+    at 8551ms plug d3
+    device d4 on n1
+      offers cast tv for 12s
+    at 0ms join n0 n1
+    at 4901ms join n1 n2
+    lose 0% between 0s and 40s
+    lose 100% from d0 to d1 between 0s and 17s
+    end 150s
+    """,
+}
 
-// With seed 4, the query comes 5 ms before the hub's copy is half gone, and the television replies
-// first.
-pub const copy_renewed_in_a_relay = """
-  device tv on n
-    offers cast TV for 20s
-    relays
-  device hub on n
-    relays
-  device phone on n unplugged
-    browses cast
-  at 11838ms plug phone
-  end 80s
-  """
+// The query comes 5 ms before the hub's copy is half gone, and the television replies first. So
+// with --answer-all, the hub's copy is renewed in time for its own reply.
+pub const copy_renewed_in_a_relay = Replay {
+  seeds: [4],
+  home: """
+    device tv on n
+      offers cast TV for 20s
+      relays
+    device hub on n
+      relays
+    device phone on n unplugged
+      browses cast
+    at 11838ms plug phone
+    end 80s
+    """,
+}
