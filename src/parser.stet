@@ -180,40 +180,45 @@ fn read_period(first: Str, second: Str) -> (Time, Time) {
   (start, end)
 }
 
-// Puts the steps in order, and checks that each one can happen at its time.
 fn Parser.finish(self) -> Scenario {
   end = @end else fail Mistake { line: none, message: "there's no end line, such as: end 5m" }
-  var steps = List<Step>(), is_on = @members.map(member => member.starts_on)
-  for (line, step) in @steps.sorted_by(((_, step)) => step.at) {
-    if step.at >= end { fail Mistake { line, message: "this isn't before the end" } }
-    steps.push(step)
-    (address, turns_on) = match step.action {
-      :plug_in(address) => (address, true)
-      :unplug(address) | :shut_down(address) => (address, false)
-      :rescan(address) => {
-        check_rescan(@members[address], is_on[address], line)
-        continue
-      }
-      :join(_, _) => continue
-    }
-
-    if is_on[address] == turns_on {
-      state = if turns_on { "on" } else { "off" }
-      fail Mistake { line, message: "{@members[address].name} is already {state} by then" }
-    }
-
-    is_on[address] = turns_on
-  }
-
+  in_order = @steps.sorted_by(((_, step)) => step.at)
+  @check_steps(in_order, end)
+  steps = in_order.map(((_, step)) => step)
   Scenario { networks: @networks, members: @members, steps, losses: @losses, end }
 }
 
-fn check_rescan(member: Member, is_on: Bool, line: Int) {
-  if member.setup.picker_kinds.is_empty() {
-    fail Mistake { line, message: "{member.name} has no picker" }
+// Plays the steps through, to check that each one can happen at its time.
+fn Parser.check_steps(self, in_order: [(Int, Step)], end: Time) {
+  var is_on = @members.map(member => member.starts_on)
+  for (line, step) in in_order {
+    @check_step(step, is_on, end) catch e { fail Mistake { line, message: e.message } }
+    switch_power(step.action, edit is_on)
   }
+}
 
-  if not is_on {
-    fail Mistake { line, message: "{member.name} is off by then" }
+fn Parser.check_step(self, step: Step, is_on: [Bool], end: Time) {
+  if step.at >= end { fail problem("this isn't before the end") }
+  match step.action {
+    :plug_in(address) => if is_on[address] {
+      fail problem("{@members[address].name} is already on by then")
+    }
+    :unplug(address) | :shut_down(address) => if not is_on[address] {
+      fail problem("{@members[address].name} is already off by then")
+    }
+    :rescan(address) => {
+      member = @members[address]
+      if member.setup.picker_kinds.is_empty() { fail problem("{member.name} has no picker") }
+      if not is_on[address] { fail problem("{member.name} is off by then") }
+    }
+    :join(_, _) => {}
+  }
+}
+
+fn switch_power(action: Action, edit is_on: [Bool]) {
+  match action {
+    :plug_in(address) => is_on[address] = true
+    :unplug(address) | :shut_down(address) => is_on[address] = false
+    :rescan(_) | :join(_, _) => {}
   }
 }
