@@ -55,21 +55,38 @@ fn Parser.read_line(edit self, line: Str, line_number: Int) {
 
 fn split_words(line: Str) -> List<Text>? { shlex.split(line, skip_comments: true) }
 
-// shlex doesn't say why it can't split a line, so this finds the repair that lets it.
+// shlex doesn't say which of three mistakes stopped it. So this mends them one at a time, and
+// blames the one whose repair lets the line be split. If neither repair does, only an open quote is
+// left.
 fn quoting_problem(line: Str) -> Problem {
-  // The quoting stays as it was, and any escape that could be wrong becomes \n.
-  var plain = ""
-  for c in line.chars {
-    plain.push_char(if c.is_space() or c is '\\' | '\'' | '"' | '$' | '#' { c } else { 'n' })
-  }
-
-  if split_words(plain) is not none {
+  escapes_mended = mend_escapes(line)
+  if split_words(escapes_mended) is not none {
     return problem("a $'...' word has an escape that isn't valid")
   }
 
-  if split_words("{plain}n") is not none { return problem("a line can't end in a backslash") }
+  if split_words(mend_last_backslash(escapes_mended)) is not none {
+    return problem("a line can't end in a backslash")
+  }
+
   problem("a quote isn't closed")
 }
+
+// This makes a valid escape after any backslash, and has no part in quoting.
+const harmless_letter: Char = 'n'
+
+// A bad escape, such as \c or \x with no number, becomes \n. Words and quotes stay where they were.
+fn mend_escapes(line: Str) -> Text {
+  var mended = ""
+  for c in line.chars {
+    affects_quoting = c.is_space() or c is '\\' | '\'' | '"' | '$' | '#'
+    mended.push_char(if affects_quoting { c } else { harmless_letter })
+  }
+
+  mended
+}
+
+// Gives a last backslash something to escape. That can't close a quote.
+fn mend_last_backslash(line: Str) -> Text { "{line}{harmless_letter}" }
 
 fn Parser.read_device(edit self, words: [Text]) {
   starts_on = match words {
