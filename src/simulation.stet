@@ -72,7 +72,7 @@ pub fn Simulation.advance(edit self) -> Instant? {
   while @network.deliver(now, address => @nodes[address].device.is_on) is some(delivery) {
     instant.events.push(:arrival(delivery))
     for receiver in delivery.heard_by {
-      acts = @nodes[receiver].device.hear(delivery.sender, delivery.packet, now)
+      acts = @change_device(receiver, now).hear(delivery.sender, delivery.packet, now)
       @carry_out(receiver, acts, edit instant)
     }
   }
@@ -99,29 +99,26 @@ pub fn Simulation.finish(edit self) -> Instant {
 }
 
 fn Simulation.take_step(edit self, action: Action, edit instant: Instant) {
+  now = instant.now
   instant.events.push(:step(action))
   match action {
-    :plug_in(address) => {
-      @nodes[address].device.plug_in(instant.now)
-      @carry_out(address, [], edit instant)
-    }
-    :unplug(address) => {
-      @nodes[address].device.unplug(instant.now)
-      @carry_out(address, [], edit instant)
-    }
+    :plug_in(address) => @change_device(address, now).plug_in(now)
+    :unplug(address) => @change_device(address, now).unplug(now)
     :shut_down(address) =>
-      @carry_out(address, @nodes[address].device.shut_down(instant.now), edit instant)
-    :rescan(address) => {
-      @nodes[address].device.rescan(instant.now)
-      @carry_out(address, [], edit instant)
-    }
+      @carry_out(address, @change_device(address, now).shut_down(now), edit instant)
+    :rescan(address) => @change_device(address, now).rescan(now)
     :join(first, second) => @network.join(first, second)
   }
 }
 
-// Follows every change to a device, which may also have changed its pickers and its timers.
+// Gives a device to be changed, and makes it due in this instant, since any change may affect its
+// pickers and its timers.
+fn Simulation.change_device(edit self, address: Address, now: Time) -> edit Device {
+  @nodes[address].due = now
+  @nodes[address].device
+}
+
 fn Simulation.carry_out(edit self, address: Address, take acts: List<Act>, edit instant: Instant) {
-  @nodes[address].due = instant.now
   for act in take acts {
     if act is :send(packet) { @network.send(address, packet, instant.now) }
     instant.events.push(:act(address, act))
