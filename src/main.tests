@@ -3,6 +3,7 @@ import server/scenarios { CommandResult, run_command }
 import ./homes
 import ./reader { expected_last_list, expected_study, number_after }
 import ./samples { FewDevices, tv_and_phone }
+import ./wording { seconds }
 
 // NAME.scenario is a home, and NAME.txt beside it is what the command prints for that.
 const golden_files = embed "golden/"
@@ -443,7 +444,7 @@ test "wherever a run ends, its timeline leaves each picker as the last list show
 
     // Even with its packets, all that the timeline has at the end is entries that expire.
     detailed = run_command("- --packets --seed={seed}", input: home).stdout.cut_text("\n\n").0
-    (_, some(at_end)) = detailed.cut_text(" {timeline.seconds(scenario.end)}  ") else return
+    (_, some(at_end)) = detailed.cut_text(" {seconds(scenario.end)}  ") else return
     for line in at_end.lines() {
       is_listed = line.trim_start().starts_with("\"")
       expect line.contains(" picker shows ") or line.ends_with(" has expired") or is_listed

@@ -5,7 +5,7 @@ import ./meter { Meter }
 import ./scenario { Scenario }
 import ./simulation { Simulation }
 import ./summary { Summary }
-import ./timeline { seconds }
+import ./wording { seconds }
 
 pub type RunCount = Int where 1 <= it <= 10_000, "it has to be from 1 to 10000"
 

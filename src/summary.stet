@@ -3,7 +3,7 @@ import unicode
 import ./device { Act, Renaming, count_saved }
 import ./service { Address, Time }
 import ./simulation { Instant, Simulation }
-import ./timeline { count_services, describe_entry, label, seconds }
+import ./wording { count_services, describe_entry, label, seconds }
 
 pub data Summary {
   renamings: List<(Time, Renaming)> = [],

@@ -1,12 +1,12 @@
 // Words the events of a run, for the first part of the report.
 import unicode
-import ./cache { Entry }
 import ./device { Act, count_saved }
 import ./network { Delivery }
 import ./packet { Packet, Record }
 import ./scenario { Action, Scenario }
-import ./service { Address, Service, Time }
+import ./service { Address, Time }
 import ./simulation { Instant, PickerChange, looks_the_same }
+import ./wording { count_services, describe_entry, label, seconds }
 
 pub type Timeline {
   scenario: Scenario,
@@ -115,15 +115,3 @@ fn Timeline.list_records(self, prefix: Str, records: [Record]) -> Text {
 
   text
 }
-
-pub fn describe_entry(entry: Entry, scenario: Scenario) -> Text {
-  "\"{entry.service.name.text}\" on {scenario.members[entry.service.id.device].name}"
-}
-
-pub fn count_services(count: Int) -> Text {
-  if count == 0 { "nothing" } else { count.with_noun("service", "services") }
-}
-
-pub fn label(service: Service) -> Text { "{service.kind} \"{service.name.text}\"" }
-
-pub fn seconds(time: Duration) -> Text { "{time.ms() / 1000}.{(time.ms() % 1000).zero_pad(3)}s" }
