@@ -16,26 +16,37 @@ pub type Name { pub readonly text: Text, pub readonly key: Text }
 
 pub fn Name.new(text: Str) -> Name { Name { text, key: key_of(text) } }
 
-const dot_above: Char = '\u{307}'
-
 // The key is the same whatever the case, the white space between words, the kind of apostrophe or
 // of i, and however an accent was typed.
 fn key_of(text: Str) -> Text {
   folded = unicode.words(unicode.name_key(text)).join(" ")
   if folded.is_ascii() { return folded }  // The rest would slow a study with many renamings.
 
-  var key = "", is_on_i = false
-  for c in unicode.nfd(folded).chars {
-    if is_on_i and c == dot_above { continue }  // By now, İ is an i and a dot.
-    is_on_i = c is 'i' | 'ı' or (is_on_i and comes_before_dot(c))
-    key.push_char(match c {
-      'ı' => 'i'
-      '‘' | '’' => '\''
-      else => c
-    })
+  var plain = ""
+  for c in unicode.nfd(folded).chars { plain.push_char(plain_form(c)) }
+  unicode.nfc(without_dots_on_i(plain))
+}
+
+table plain_form(c: Char) -> Char {
+  'ı'        => 'i'
+  '‘' or '’' => '\''
+  else       => c
+}
+
+const dot_above: Char = '\u{307}'
+
+// İ in lower case is an i and a separate dot, and that has to count as i. The text is in NFD.
+fn without_dots_on_i(take text: Text) -> Text {
+  if not text.chars.any(c => c == dot_above) { return text }
+
+  var kept = "", is_on_i = false
+  for c in text.chars {
+    if is_on_i and c == dot_above { continue }
+    is_on_i = c == 'i' or (is_on_i and comes_before_dot(c))
+    kept.push_char(c)
   }
 
-  unicode.nfc(key)
+  kept
 }
 
 // Whether NFD puts this between a letter and its dot above, as it does an accent below the letter.
