@@ -96,11 +96,6 @@ pub spec fn Cache.has_copy(self, record: Record, now: Time) -> Bool {
 // The live entries, as they would be sent now.
 pub fn Cache.records(self, now: Time) -> List<Record> {
   claim every record: Record { result.has(record) == @has_copy(record, now) }
-  claim every record in result {
-    any entry in @live_entries(now) {
-      record.service == entry.service and record.left == entry.expires - now
-    }
-  }
 
   @live_entries(now).map(entry => Record { service: entry.service, left: entry.expires - now })
 }

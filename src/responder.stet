@@ -70,11 +70,6 @@ pub fn Responder.hear_query(
       + answers
         .filter(service => @answers_all or not is_listed(query.known, service))
         .map(service => Debt { asker, service, is_firm: (old self).must_be_firm(asker, service) })
-  claim every service in answers {
-    (not @answers_all and is_listed(query.known, service))
-      or @owed.has(Debt { asker, service, is_firm: (old self).must_be_firm(asker, service) })
-  }
-
   claim result
     == answers
       .filter(service => not @answers_all and is_listed(query.known, service))
@@ -108,7 +103,6 @@ pub fn Responder.hear_query(
 // Withholds the answers that this record makes needless, and returns how many. A reply from before
 // the query never counts, since the asker has just shown that it missed that one.
 pub fn Responder.overhear(edit self, record: Record) -> Int {
-  claim every debt in old @owed { @owed.has(debt) or stands_in_for(record, debt.service) }
   claim @owed == (old @owed).filter(debt => @answers_all or not stands_in_for(record, debt.service))
   claim result == (old @owed).size - @owed.size
 
