@@ -23,8 +23,8 @@ fn audit(home: Str, seed: Int, answers_all: Bool = false) -> List<(Time, Renamin
 }
 
 // ## Random homes
-// A test draws seeds for a set time, so each kind of home has its own, and takes no runs from
-// another.
+// Each test draws seeds until it has done a set amount of work. So each kind of home has its own
+// test, and takes no runs from another.
 
 test "a home with lifetimes of seconds keeps the rules" (seed: Int) {
   set_time_limit(120s)

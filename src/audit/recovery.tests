@@ -30,14 +30,15 @@ pub fn Recovery.check(
   wiring: Wiring,
   now: Time,
 ) {
-  if not wiring.is_on[address] { return }
   calm = now - @calm_since
+  if calm < time_to_ask or not wiring.is_on[address] { return }  // No other time is shorter.
+
   for kind in @scenario.members[address].setup.picker_kinds {
     shown = copies.should_show(kind, now)
     present = names.services_near(address, wiring).filter(service => service.kind == kind)
     for service in present {
-      expect shown.has(service) or calm < time_to_ask or now < names.taken[service] + 5ms
-      expect calm < time_to_ask or not present.any(rival => is_rival(rival, service))
+      expect shown.has(service) or now < names.taken[service] + 5ms
+      expect not present.any(rival => is_rival(rival, service))
     }
 
     // The picker shows every service of the devices that it can reach, each under a name of its
